@@ -1,0 +1,14 @@
+# Notes
+
+## Open questions
+- **Should a street go to a second truck when the first never answers its award?** Today it doesn't, since the first may have accepted and only its answer was lost. The street stays "awaiting confirmation", even overnight. A truck has one unanswered award at most, so silence ties up one auctioned street.
+- **What if a truck's own route doesn't fit its shift or its capacity?** Today the scenario is refused. The excess could be auctioned instead.
+- **Can a street weigh more, or take longer, than expected?** Today it can't: the simulation uses the fleet's figures.
+
+## Rules that must always hold
+1. Two crews are never sent for the same waste on the same street, and it's never collected twice, whatever the radio loses, delays or repeats.
+2. Every street is collected, assigned, awaiting confirmation or unserved, and only one of those.
+3. The dispatcher's list doesn't lie. A street that it calls collected was collected. One that it calls unserved wasn't, and is on nobody's route. One that it calls assigned is with that truck, unless the truck has broken down.
+4. No crew takes the wrong kind of waste, carries more than its truck holds, or gets back to the depot late or loaded, counting its trips to the dump.
+5. No crew is held to a stale bid. It takes a street only if that still fits, and adds no more time than it bid.
+6. If the radio works, a street isn't left for tomorrow while a crew could fit it in.
