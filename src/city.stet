@@ -1,0 +1,51 @@
+// The street graph, and how long it takes to drive across it.
+import graph
+import ./clock { Seconds }
+
+pub type Junction = Size
+
+pub data Street {
+  name: Text,
+  from: Junction,
+  to: Junction,
+  drive_seconds: Seconds,
+  is_one_way: Bool = false,
+}
+
+// A street, driven in one direction.
+pub data Pass { entry: Junction, exit: Junction }
+
+pub fn Street.passes(self) -> List<Pass> {
+  forward = Pass { entry: @from, exit: @to }
+  if @is_one_way { [forward] } else { [forward, Pass { entry: @to, exit: @from }] }
+}
+
+// Pricing a bid looks up thousands of drives, so the time between each pair of junctions is worked
+// out once. That table is most of the program's memory, which is why it holds bare u32s.
+pub type City { pub readonly junction_names: List<Text>, drives: List<List<u32>> }
+
+const no_way = u32.max_value()
+
+pub fn City.new(take junction_names: List<Text>, streets: [Street]) -> City {
+  var edges = List<(Int, Int)>(), costs = List<u32>()
+  for street in streets {
+    for pass in street.passes() {
+      edges.push((pass.entry, pass.exit))
+      costs.push(u32(street.drive_seconds))
+    }
+  }
+
+  count = junction_names.size
+  network = graph.Network.from_edges(count, edges) else panic("streets end at known junctions")
+  City { junction_names, drives: List.filled_by(count, from => drives_from(network, costs, from)) }
+}
+
+fn drives_from(network: graph.Network, costs: [u32], from: Int) -> List<u32> {
+  paths = network.shortest_paths([from], costs)
+  List.filled_by(paths.node_count, to => {
+    if paths.cost(to) is some(seconds) and seconds <= clock.horizon { u32(seconds) } else { no_way }
+  })
+}
+
+// The quickest drive, or none if there's no way that any shift would have time for.
+pub fn City.drive(self, from: Junction, to: Junction) -> Seconds? { Seconds.of(@drives[from][to]) }
