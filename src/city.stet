@@ -41,6 +41,7 @@ pub fn City.new(take junction_names: List<Text>, streets: [Street]) -> City {
 }
 
 fn drives_from(network: graph.Network, costs: [u32], from: Int) -> List<u32> {
+  // allow(slow-guard): it checks a list of one junction.
   paths = network.shortest_paths([from], costs)
   List.filled_by(paths.node_count, to => {
     if paths.cost(to) is some(seconds) and seconds <= clock.horizon { u32(seconds) } else { no_way }
@@ -49,3 +50,7 @@ fn drives_from(network: graph.Network, costs: [u32], from: Int) -> List<u32> {
 
 // The quickest drive, or none if there's no way that any shift would have time for.
 pub fn City.drive(self, from: Junction, to: Junction) -> Seconds? { Seconds.of(@drives[from][to]) }
+
+pub spec fn City.has_junctions(self, from: Junction, to: Junction) -> Bool {
+  from < @drives.size and to < @drives[from].size
+}
