@@ -86,6 +86,11 @@ pub fn Route.next_free(self, now: Time) -> Position {
   Position { ..position, time: max(position.time, now) }
 }
 
+// When the crew has no more to do, which is now if it has already parked.
+pub fn Route.finish(self, now: Time) -> Time {
+  max(position_after(@crew, @legs, @legs.size).time, now)
+}
+
 // The pickups that the crew hasn't set out for yet, in order.
 pub fn Route.pickups_ahead(self, now: Time) -> List<PickupId> {
   @legs[@committed(now)..].filter_map(leg => if leg.task is :collect(id, _) {

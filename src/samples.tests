@@ -1,4 +1,5 @@
 // Rosters that the tests share.
+import random
 import ./city { City, Street }
 import ./roster { Crew, Dump, Pickup, Roster }
 
@@ -25,6 +26,66 @@ pub fn straight_road(crews: [Crew], pickups: [Pickup]) -> Frozen<Roster> {
       Dump { name: "tip", at: 0, wastes: ["refuse"], unloading_seconds: 100 },
       Dump { name: "bottle bank", at: 6, wastes: ["glass"], unloading_seconds: 100 },
     ],
+    crews,
+    pickups,
+  })
+}
+
+// A small town with one-way streets, free drives, empty bins, two wastes and up to two dumps for
+// each. Trucks are small and shifts are short, so that own routes don't always fit.
+pub fn random_roster(
+  edit rng: random.Rng,
+  truck_count: Size,
+  pickup_count: Size,
+) -> Frozen<Roster> {
+  junctions = 6
+  streets = List.filled_by(10, n => Street {
+    name: "street {n}",
+    from: n % junctions,
+    to: if n < junctions - 1 { n + 1 } else { rng.below(junctions) },
+    drive_seconds: 20 * rng.below(6),
+    is_one_way: rng.chance(0.3),
+  })
+
+  dumps: List<Dump> = [
+    Dump {
+      name: "tip",
+      at: rng.below(junctions),
+      wastes: ["refuse"],
+      unloading_seconds: 50 * rng.below(3),
+    },
+    Dump {
+      name: "yard",
+      at: rng.below(junctions),
+      wastes: ["refuse", "glass"],
+      unloading_seconds: 90,
+    },
+  ]
+
+  crews = List.filled_by(truck_count, n => Crew {
+    name: "truck {n}",
+    waste: if rng.chance(0.85) { "refuse" } else { "glass" },
+    capacity_kg: 100 * rng.between(4, 12),
+    depot: rng.below(junctions),
+    shift_start: rng.below(200),
+    shift_end: rng.between(900, 2700),
+  })
+
+  pickups = List.filled_by(pickup_count, n => {
+    truck = rng.below(truck_count)
+    kg = 100 * rng.below(6)
+    Pickup {
+      street: streets[n % 10],
+      waste: crews[truck].waste,
+      kg,
+      loading_seconds: 60 * rng.below(4),
+      truck,
+    }
+  })
+
+  Frozen.of(Roster {
+    city: City(List.filled_by(junctions, n => "{n}"), streets),
+    dumps,
     crews,
     pickups,
   })

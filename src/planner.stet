@@ -1,0 +1,208 @@
+// Finds the quickest way to work a list of pickups, and the cheapest place to add one more.
+//
+// The pickups keep their order. What's chosen is the direction of each street, and when and where
+// to unload. A quicker way through some pickups isn't always the better one, since it may leave the
+// truck fuller. So for each gap in the order, the planner keeps every way from the truck to that
+// gap that nothing beats on both time and load, and likewise every way from that gap to the depot.
+// Pricing a pickup is then a search for the best pair to put it between.
+import ./city { Junction }
+import ./clock { Seconds, Time }
+import ./roster { Crew, PickupId, Roster, TruckId }
+import ./route { Route, Task }
+
+pub table Refusal | explanation: Str {
+  wrong_waste     | "carries other waste"
+  too_heavy       | "is too small"
+  no_time         | "can't fit it in its shift"
+}
+
+// A price is how much later the crew would be back at its depot.
+pub type Quote = price(Seconds) | refusal(Refusal)
+
+// A way from the truck to a gap runs forward, and a way from a gap to the depot is built backward.
+type Direction = forward | backward
+
+// Part of a day. `at` is its end at the gap, `task` is what's done at that end, and `kg` is the
+// room that it needs between there and the nearest visit to a dump.
+data Way { at: Junction, task: Task?, kg: Int, seconds: Int }
+
+// The rules for extending a way in one direction.
+data Search { roster: read Roster, crew: read Crew, direction: Direction }
+
+// The way with a drive and a task added, or none if the truck can't get there. The task joins the
+// way at `near`, and makes `far` its new end.
+fn Search.joined(self, way: Way, task: Task, near: Junction, far: Junction, work: Int) -> Way? {
+  drive = try match @direction {
+    :forward => @roster.city.drive(way.at, near)
+    :backward => @roster.city.drive(near, way.at)
+  }
+
+  Way { at: far, task, kg: way.kg, seconds: way.seconds + drive + work }
+}
+
+// The ways at the next gap, one pickup further on.
+fn Search.through(self, ways: [Way], id: PickupId) -> List<Way> {
+  pickup = @roster.pickups[id]
+  var next = List<Way>()
+  for pass in pickup.street.passes() {
+    (near, far) = if @direction is :forward {
+      (pass.entry, pass.exit)
+    } else {
+      (pass.exit, pass.entry)
+    }
+
+    var candidates = List<Way>()
+    for way in ways {
+      if way.kg + pickup.kg > @crew.capacity_kg { continue }
+      longer = @joined(way, :collect(id, pass), near, far, pickup.work_seconds()) else continue
+      candidates.push(Way { ..longer, kg: way.kg + pickup.kg })
+    }
+
+    next.append(unbeaten(candidates))
+  }
+
+  @with_dump_trips(next)
+}
+
+// These ways, and the quickest that goes on to each dump, with the quickest of all first.
+fn Search.with_dump_trips(self, ways: [Way]) -> List<Way> {
+  var all = copy ways
+  for id, dump in @roster.dumps {
+    if not dump.wastes.has(@crew.waste) { continue }
+    trips =
+      ways.filter_map(way => @joined(way, :unload(id), dump.at, dump.at, dump.unloading_seconds))
+    if trips.min_by(trip => trip.seconds) is some(trip) { all.push(Way { ..trip, kg: 0 }) }
+  }
+
+  all.sort_by(way => way.seconds)
+  all
+}
+
+// Of ways that share an end, keeps each that's lighter than all the quicker ones.
+fn unbeaten(take ways: List<Way>) -> List<Way> {
+  ways.sort_by(way => (way.seconds, way.kg))
+  var kept = List<Way>()
+  for way in ways {
+    if kept.last() is some(quicker) and quicker.kg <= way.kg { continue }
+    kept.push(way)
+  }
+
+  kept
+}
+
+// For each gap in `order`, the ways to get there. Their seconds count from midnight.
+fn ways_out(route: Route, now: Time, order: [PickupId]) -> List<List<Way>> {
+  search = Search { roster: route.roster, crew: route.crew, direction: :forward }
+  start = route.next_free(now)
+  here = Way { at: start.at, task: none, kg: start.load_kg, seconds: start.time }
+  var gaps: List<List<Way>> = [search.with_dump_trips([here])]
+  for id in order { gaps.push(search.through(gaps[gaps.size - 1], id)) }
+  gaps
+}
+
+// For each gap in `order`, the ways to do the rest and park.
+fn ways_home(route: Route, order: [PickupId]) -> List<List<Way>> {
+  search = Search { roster: route.roster, crew: route.crew, direction: :backward }
+
+  // Parking needs all of the truck's room, so that only an empty truck can do it.
+  parked = Way { at: route.crew.depot, task: :park, kg: route.crew.capacity_kg, seconds: 0 }
+  var gaps: List<List<Way>> = [search.with_dump_trips([parked])]
+  for id in reverse order { gaps.push(search.through(gaps[gaps.size - 1], id)) }
+  gaps.reverse()
+  gaps
+}
+
+// The route that works `order` soonest after what it's committed to, or none if that doesn't fit.
+fn quickest(route: Route, now: Time, order: [PickupId]) -> Route? {
+  start = route.next_free(now)
+  gaps = ways_home(route, order)
+  var tasks = List<Task>(), gap = 0, at = start.at, load_kg = start.load_kg
+  loop {
+    has_unloaded = tasks.last() is some(:unload(_))
+    choices = gaps[gap].filter_map(way => {
+      if load_kg + way.kg > route.crew.capacity_kg { return none }
+      if has_unloaded and way.task is some(:unload(_)) { return none }
+      some(Way { ..way, seconds: way.seconds + (try route.roster.city.drive(at, way.at)) })
+    })
+
+    task = (try choices.min_by(way => way.seconds)).task else panic("a way home begins with a task")
+    tasks.push(task)
+    match task {
+      :collect(id, pass) => {
+        at = pass.exit
+        load_kg += route.roster.pickups[id].kg
+        gap += 1
+      }
+      :unload(id) => {
+        at = route.roster.dumps[id].at
+        load_kg = 0
+      }
+      :park => return route.revised(now, tasks)
+    }
+  }
+}
+
+// The route that a truck starts the day with, or none if its own pickups don't fit.
+pub fn first_route(roster: Frozen<Roster>, truck: TruckId) -> Route? {
+  quickest(Route(roster, roster.crews[truck]), 0, roster.own_pickups(truck))
+}
+
+// Prices extra pickups for one route at one moment.
+pub type Planner {
+  route: read Route,
+  now: Time,
+  order: List<PickupId>,
+  out: List<List<Way>>,
+  home: List<List<Way>>,
+}
+
+pub fn Planner.new(route: Route, now: Time) -> Planner {
+  order = route.pickups_ahead(now)
+  Planner { route, now, order, out: ways_out(route, now, order), home: ways_home(route, order) }
+}
+
+pub fn Planner.quote(self, id: PickupId) -> Quote {
+  pickup = @route.roster.pickups[id]
+  if pickup.waste != @route.crew.waste { return :refusal(:wrong_waste) }
+  if pickup.kg > @route.crew.capacity_kg { return :refusal(:too_heavy) }
+  slot = @best_slot(id) else return :refusal(:no_time)
+  :price(slot.finish - @route.finish(@now))
+}
+
+// The route with the pickup at its quoted price, or none if the quote is a refusal.
+pub fn Planner.route_with(self, id: PickupId) -> Route? {
+  slot = try @best_slot(id)
+  var order = copy @order
+  order.insert(slot.gap, id)
+  quickest(@route, @now, order) else panic("a pickup that has a slot fits")
+}
+
+// A gap for a pickup, and when the truck would then park.
+data Slot { gap: Size, finish: Time }
+
+fn Planner.best_slot(self, id: PickupId) -> Slot? {
+  map = @route.roster.city
+  pickup = @route.roster.pickups[id]
+  room_kg = @route.crew.capacity_kg - pickup.kg
+  var best: Slot? = none, to_beat = @route.crew.shift_end + 1
+  for pass in pickup.street.passes() {
+    for gap, ways in @out {
+      for out in ways {
+        if out.kg > room_kg { continue }
+        collected_at =
+          out.seconds + (map.drive(out.at, pass.entry) else continue) + pickup.work_seconds()
+        for home in @home[gap] {
+          if collected_at + home.seconds >= to_beat { break }  // The rest are slower still.
+          if out.kg + home.kg > room_kg { continue }
+          finish = collected_at + (map.drive(pass.exit, home.at) else continue) + home.seconds
+          if finish < to_beat {
+            best = Slot { gap, finish }
+            to_beat = finish
+          }
+        }
+      }
+    }
+  }
+
+  best
+}
