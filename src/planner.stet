@@ -118,14 +118,7 @@ fn quickest(route: Route, now: Time, order: [PickupId]) -> Route? {
   gaps = ways_home(route, order)
   var tasks = List<Task>(), gap = 0, at = start.at, load_kg = start.load_kg
   loop {
-    has_unloaded = tasks.last() is some(:unload(_))
-    choices = gaps[gap].filter_map(way => {
-      if load_kg + way.kg > route.crew.capacity_kg { return none }
-      if has_unloaded and way.task is some(:unload(_)) { return none }
-      some(Way { ..way, seconds: way.seconds + (try route.roster.city.drive(at, way.at)) })
-    })
-
-    task = (try choices.min_by(way => way.seconds)).task else panic("a way home begins with a task")
+    task = try next_task(route, gaps[gap], at, load_kg)
     tasks.push(task)
     match task {
       :collect(id, pass) => {
@@ -140,6 +133,19 @@ fn quickest(route: Route, now: Time, order: [PickupId]) -> Route? {
       :park => return route.revised(now, tasks)
     }
   }
+}
+
+// The first task of the quickest way home that has room for the load. On a tie it's the nearest
+// task, so that a crew collects a street on its way out and doesn't leave it for the way back.
+fn next_task(route: Route, ways: [Way], at: Junction, load_kg: Int) -> Task? {
+  choices = ways.filter_map(way => {
+    if load_kg + way.kg > route.crew.capacity_kg { return none }
+    if load_kg == 0 and way.task is some(:unload(_)) { return none }
+    some((way, try route.roster.city.drive(at, way.at)))
+  })
+
+  (best, _) = try choices.min_by(((way, drive)) => (drive + way.seconds, drive))
+  best.task
 }
 
 // The route that a truck starts the day with, or none if its own pickups don't fit.
@@ -162,16 +168,13 @@ pub fn Planner.new(route: Route, now: Time) -> Planner {
 }
 
 pub fn Planner.quote(self, id: PickupId) -> Quote {
-  pickup = @route.roster.pickups[id]
-  if pickup.waste != @route.crew.waste { return :refusal(:wrong_waste) }
-  if pickup.kg > @route.crew.capacity_kg { return :refusal(:too_heavy) }
-  slot = @best_slot(id) else return :refusal(:no_time)
+  slot = @best_slot(id) catch refusal { return :refusal(refusal) }
   :price(slot.finish - @route.finish(@now))
 }
 
 // The route with the pickup at its quoted price, or none if the quote is a refusal.
 pub fn Planner.route_with(self, id: PickupId) -> Route? {
-  slot = try @best_slot(id)
+  slot = @best_slot(id) catch Refusal(_) { return none }
   var order = copy @order
   order.insert(slot.gap, id)
   quickest(@route, @now, order) else panic("a pickup that has a slot fits")
@@ -180,9 +183,12 @@ pub fn Planner.route_with(self, id: PickupId) -> Route? {
 // A gap for a pickup, and when the truck would then park.
 data Slot { gap: Size, finish: Time }
 
-fn Planner.best_slot(self, id: PickupId) -> Slot? {
-  map = @route.roster.city
+fn Planner.best_slot(self, id: PickupId) -> Slot {
   pickup = @route.roster.pickups[id]
+  if pickup.waste != @route.crew.waste { fail Refusal.wrong_waste }
+  if pickup.kg > @route.crew.capacity_kg { fail Refusal.too_heavy }
+
+  map = @route.roster.city
   room_kg = @route.crew.capacity_kg - pickup.kg
   var best: Slot? = none, to_beat = @route.crew.shift_end + 1
   for pass in pickup.street.passes() {
@@ -204,5 +210,5 @@ fn Planner.best_slot(self, id: PickupId) -> Slot? {
     }
   }
 
-  best
+  best else fail Refusal.no_time
 }

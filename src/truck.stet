@@ -1,0 +1,93 @@
+// The rules that a truck follows. It knows the roster, its own state and what it hears.
+import ./clock { Time }
+import ./logbook { Logbook }
+import ./planner { Planner }
+import ./protocol { Award, Bids, Call, Report, Timing, ToDispatcher, ToTruck }
+import ./roster { Roster, TruckId }
+import ./route { Route }
+
+pub type Truck {
+  pub readonly route: Route,
+  pub readonly logbook: Logbook,
+  pub readonly legs_done: Size = 0,
+  timing: Timing,
+  report_due: Time? = none,  // none while the dispatcher has noted all its news
+}
+
+// Returns none if the truck's own pickups don't fit.
+pub fn Truck.of(roster: Frozen<Roster>, id: TruckId, timing: Timing) -> Truck? {
+  Truck {
+    route: try planner.first_route(roster, id),
+    logbook: Logbook(roster.own_pickups(id)),
+    timing,
+  }
+}
+
+// Does the work that's due by now, and returns a report if it's time to send one.
+pub fn Truck.tick(edit self, now: Time) -> Report? {
+  while not @logbook.is_broken
+      and @route.legs.get(@legs_done) is some(leg)
+      and leg.end.time <= now {
+    if leg.task is :collect(pickup, _) {
+      @logbook.collect(pickup)
+      @report_due = now
+    }
+
+    @legs_done += 1
+  }
+
+  if now < (try @report_due) { return none }
+  @report_due = now + @timing.retry_seconds
+  @logbook.report()
+}
+
+// The truck stops for the rest of the day, but its radio still works.
+pub fn Truck.break_down(edit self, now: Time) {
+  @logbook.break_down()
+  @report_due = now
+}
+
+// Handles a message, and returns the reply.
+pub fn Truck.receive(edit self, now: Time, message: ToTruck) -> ToDispatcher? {
+  match message {
+    :call(call) => if @logbook.is_broken { none } else { :bids(@bid(now, call)) }
+    :award(award) => if @consider(now, award) { :accepted(award) } else { :declined(award) }
+    :noted(revision) => {
+      if revision == @logbook.report().revision() { @report_due = none }
+      none
+    }
+  }
+}
+
+// Each pickup is priced as if it were the only one that the truck will win.
+fn Truck.bid(self, now: Time, call: Call) -> Bids {
+  pricing = Planner(@route, now)
+  Bids { asked_at: call.asked_at, quotes: call.pickups.map(id => (id, pricing.quote(id))) }
+}
+
+// Decides on an award, and returns whether the truck now holds its pickup. A declined award stays
+// declined even if it would fit later, since the pickup may have gone to another truck by then.
+fn Truck.consider(edit self, now: Time, award: Award) -> Bool {
+  // Whatever the truck has won since it bid, the award never costs it more than that bid.
+  claim @route.finish(now) <= (old @route).finish(now) + award.price
+  claim result or identical(@route, old @route)
+
+  if @logbook.declined.has(award) { return false }
+  if @logbook.holds(award.pickup) { return true }
+  revised = @recheck(now, award) else {
+    @logbook.decline(award)
+    return false
+  }
+
+  @route = revised
+  @logbook.promise(award.pickup)
+  true
+}
+
+// The route with the award's pickup, if that still fits at the price that was bid.
+fn Truck.recheck(self, now: Time, award: Award) -> Route? {
+  if @logbook.is_broken { return none }
+  revised = try Planner(@route, now).route_with(award.pickup)
+  if revised.finish(now) - @route.finish(now) > award.price { return none }
+  revised
+}

@@ -1,0 +1,85 @@
+import ./samples { crew_until, pickup_on, straight_road }
+
+// Its own pickup, 0, leaves room for one of pickups 1 and 2 before the dump. Pickup 3 is glass.
+fn truck_until(shift_end: Size) -> Truck {
+  pickups = [
+    pickup_on(0, kg: 900),
+    pickup_on(1, truck: 1),
+    pickup_on(1, truck: 1),
+    pickup_on(1, truck: 1, waste: "glass"),
+  ]
+
+  Truck.of(straight_road([crew_until(shift_end)], pickups), 0, Timing {}) else panic("fits")
+}
+
+const first = Award { number: 1, pickup: 1, price: 180 }
+const second = Award { number: 2, pickup: 2, price: 180 }
+
+test "a call is answered with a quote for each pickup" {
+  var truck = truck_until(9000)
+  expect truck.receive(0, :call(Call { asked_at: 0, pickups: [1, 2, 3] })) == :bids(Bids {
+    asked_at: 0,
+    quotes: [(1, :price(180)), (2, :price(180)), (3, :refusal(:wrong_waste))],
+  })
+}
+
+test "after a win, a bid that now needs a dump trip is only kept at a new price" {
+  var truck = truck_until(9000)
+  expect truck.receive(0, :award(first)) == :accepted(first)
+  expect truck.receive(0, :award(second)) == :declined(second)
+
+  repriced = Award { number: 3, pickup: 2, price: 280 }
+  expect truck.receive(0, :award(repriced)) == :accepted(repriced)
+  expect truck.route.finish(0) == 280 + 180 + 280
+}
+
+test "an award that doesn't fit is declined at any price" {
+  var truck = truck_until(700)
+  expect truck.receive(0, :award(first)) == :accepted(first)
+  generous = Award { number: 2, pickup: each(2, 3), price: 9000 }
+  expect truck.receive(0, :award(generous)) == :declined(generous)
+}
+
+test "a repeated award is accepted again, and collected once" {
+  var truck = truck_until(9000)
+  for now in [0, 1, 5000, 8000] {
+    _ = truck.tick(now)
+    expect truck.receive(now, :award(first)) == :accepted(first)
+  }
+
+  expect truck.logbook.collected.sorted() == [0, 1] and truck.logbook.promised.is_empty()
+}
+
+test "a late copy of a declined award is declined, though it would fit by now" {
+  day = straight_road([crew_until(9000)], [pickup_on(4, truck: 1), pickup_on(5, truck: 1)])
+  var truck = Truck.of(day, 0, Timing {}) else panic("fits")
+  cheap = Award { number: 1, pickup: 0, price: 60 }
+  expect truck.receive(0, :award(cheap)) == :declined(cheap)
+  expect truck.receive(0, :award(Award { number: 2, pickup: 1, price: 900 })) is some(:accepted(_))
+  expect truck.receive(0, :award(cheap)) == :declined(cheap)
+  expect truck.receive(0, :award(Award { ..cheap, number: 3 })) is some(:accepted(_))
+}
+
+test "news is repeated until that news is noted" {
+  var truck = truck_until(9000)
+  expect truck.tick(119) is none
+  expect truck.tick(120) == Report { collected: [0], is_broken: false }
+  expect truck.tick(129) is none
+
+  truck.break_down(129)
+  _ = truck.receive(129, :noted(1))
+  for now in [129, 139] {
+    expect truck.tick(now) == Report { collected: [0], is_broken: true }
+  }
+
+  _ = truck.receive(140, :noted(2))
+  expect truck.tick(9000) is none
+}
+
+test "a broken truck collects nothing, bids nothing and declines everything" {
+  var truck = truck_until(9000)
+  truck.break_down(119)
+  expect truck.tick(500) == Report { collected: [], is_broken: true }
+  expect truck.receive(500, :call(Call { asked_at: 0, pickups: [1] })) is none
+  expect truck.receive(500, :award(Award { ..first, price: 9000 })) is some(:declined(_))
+}
