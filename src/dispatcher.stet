@@ -1,0 +1,105 @@
+// The rules that the dispatcher follows. It knows the roster and what it hears.
+//
+// Each waste has its own auction, which sells one pickup at a time to the lowest bid of all. The
+// winner bids again before the next sale, since a street next to the one it won is now cheap.
+import ./bidder { Bidder }
+import ./clock { Seconds, Time }
+import ./ledger { Ledger }
+import ./protocol { Award, Call, Timing, ToDispatcher, ToTruck }
+import ./roster { PickupId, Roster, TruckId }
+
+pub type Dispatcher {
+  pub readonly ledger: Ledger,
+  pub readonly bidders: List<Bidder>,
+  roster: Frozen<Roster>,
+  auctions: List<List<TruckId>>,  // the trucks for each waste
+  awards_made: Int = 0,
+}
+
+data Offer { truck: TruckId, pickup: PickupId, price: Seconds }
+
+pub fn Dispatcher.new(roster: Frozen<Roster>, timing: Timing) -> Dispatcher {
+  var by_waste = Map<Text, List<TruckId>>()
+  for truck, crew in roster.crews { by_waste.get_or_insert(crew.waste, []).push(truck) }
+
+  Dispatcher {
+    ledger: Ledger(roster.pickups),
+    bidders: List.filled(roster.crews.size, Bidder(timing)),
+    roster,
+    auctions: by_waste.values(),
+  }
+}
+
+// Handles a truck's message, and returns the reply.
+pub fn Dispatcher.receive(edit self, truck: TruckId, message: ToDispatcher) -> ToTruck? {
+  match message {
+    :bids(bids) => @bidders[truck].hear_bids(bids)
+    :accepted(award) => @ledger.record_accepted(truck, award)
+    :declined(award) => @ledger.record_declined(truck, award)
+    :report(report) => {
+      @ledger.record_report(truck, report)
+      if report.is_broken { @bidders[truck].hear_breakdown() }
+      return :noted(report.revision())
+    }
+  }
+
+  none
+}
+
+// Makes the sales that are ready, and returns the messages that it's time to send.
+pub fn Dispatcher.tick(edit self, now: Time) -> List<(TruckId, ToTruck)> {
+  unserved = @ledger.unserved()
+  lots = List.filled_by(@bidders.size, truck => @lots_for(truck, now, unserved))
+  var messages = List<(TruckId, ToTruck)>()
+  for truck, pickups in lots {
+    if @message_for(truck, now, pickups) is some(message) { messages.push((truck, message)) }
+  }
+
+  for offer in @auctions.filter_map(trucks => @winning_offer(trucks, now, lots)) {
+    @award(now, offer)
+  }
+
+  messages
+}
+
+// The unserved pickups that a truck might take, as far as the dispatcher knows.
+fn Dispatcher.lots_for(self, truck: TruckId, now: Time, unserved: [PickupId]) -> List<PickupId> {
+  crew = @roster.crews[truck]
+  heard = @bidders[truck]
+  if heard.is_broken or now > crew.shift_end { return [] }
+  unserved.filter(id => not heard.refusals.has(id) and @roster.pickups[id].waste == crew.waste)
+}
+
+fn Dispatcher.message_for(edit self, truck: TruckId, now: Time, pickups: [PickupId]) -> ToTruck? {
+  edit heard = @bidders[truck]
+  if heard.award is some(award) and not @ledger.is_awaiting(truck, award) {
+    heard.set_award(now, none)
+  }
+
+  if not heard.take_turn(now, pickups) { return none }
+  if heard.award is some(award) { :award(award) } else { :call(Call { asked_at: now, pickups }) }
+}
+
+// The lowest fresh bid from these trucks, once none of them is worth waiting for. A tie goes to the
+// truck, and then the pickup, that's first in the roster.
+fn Dispatcher.winning_offer(self, trucks: [TruckId], now: Time, lots: [List<PickupId>]) -> Offer? {
+  if trucks.any(truck => @bidders[truck].is_worth_waiting_for(now, lots[truck])) { return none }
+
+  var best: Offer? = none
+  for truck in trucks {
+    for pickup in lots[truck] {
+      price = @bidders[truck].price(now, pickup) else continue
+      if best is some(offer) and offer.price <= price { continue }
+      best = Offer { truck, pickup, price }
+    }
+  }
+
+  best
+}
+
+fn Dispatcher.award(edit self, now: Time, offer: Offer) {
+  @awards_made += 1
+  award = Award { number: @awards_made, pickup: offer.pickup, price: offer.price }
+  @ledger.record_award(offer.truck, award)
+  @bidders[offer.truck].set_award(now, award)
+}

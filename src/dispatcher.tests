@@ -1,0 +1,97 @@
+import ./planner { Quote }
+import ./protocol { Bids, Report }
+import ./samples { crew_until, pickup_on, straight_road }
+
+fn call(asked_at: Size, pickups: [PickupId]) -> ToTruck { :call(Call { asked_at, pickups }) }
+
+// Bids on pickups 0 and 1.
+fn bids(asked_at: Size, first: Quote, second: Quote) -> ToDispatcher {
+  :bids(Bids { asked_at, quotes: [(0, first), (1, second)] })
+}
+
+// Truck 0 has left pickups 0 and 1, and trucks 1 and 2 were called at time 0. Truck 3 takes glass.
+fn after_call() -> Dispatcher {
+  crews = [crew_until(9000), crew_until(9000), crew_until(9000), crew_until(9000, "glass")]
+  var office = Dispatcher(straight_road(crews, [pickup_on(0), pickup_on(1)]), Timing {})
+  expect office.tick(0).is_empty()
+  expect office.receive(0, :report(Report { collected: [], is_broken: true })) == :noted(1)
+  expect office.tick(0) == [(1, call(0, [0, 1])), (2, call(0, [0, 1]))]
+  office
+}
+
+const won = Award { number: 1, pickup: 1, price: 100 }
+
+// Both trucks have bid, and truck 2 was sent its award at time 3.
+fn after_award() -> Dispatcher {
+  var office = after_call()
+  _ = office.receive(1, bids(0, :price(300), :price(400)))
+  expect office.tick(1).is_empty() and office.ledger.unserved() == [0, 1]
+
+  _ = office.receive(2, bids(0, :price(200), :price(100)))
+  expect office.tick(2).is_empty()
+  expect office.tick(3) == [(2, :award(won))]
+  office
+}
+
+test "a winner bids again before the next sale, and its old bids don't count" {
+  var office = after_award()
+  _ = office.receive(2, :accepted(won))
+  expect office.tick(5) == [(2, call(5, [0]))]
+
+  _ = office.receive(2, bids(0, :price(200), :price(100)))
+  expect office.tick(6).is_empty() and office.ledger.unserved() == [0]
+
+  _ = office.receive(2, :bids(Bids { asked_at: 5, quotes: [(0, :price(301))] }))
+  _ = office.tick(7)
+  expect office.tick(8) == [(1, :award(Award { number: 2, pickup: 0, price: 300 }))]
+}
+
+test "a declined pickup is auctioned again" {
+  var office = after_award()
+  _ = office.receive(2, :declined(won))
+  expect office.tick(5) == [(2, call(5, [0, 1]))]
+}
+
+test "an unanswered award is repeated and never resold, while the rest are sold" {
+  var office = after_award(), repeats = 0
+  for now in 4..=10_003 {
+    repeats += office.tick(now).count(sent => sent == (2, :award(won)))
+  }
+
+  expect repeats == 1000
+  expect office.ledger.statuses
+    == [:awaiting(1, Award { number: 2, pickup: 0, price: 300 }), :awaiting(2, won)]
+}
+
+test "a silent truck is asked again, and holds up the sale for a minute" {
+  var office = after_call()
+  _ = office.receive(1, bids(0, :price(300), :price(400)))
+  expect office.tick(9).is_empty() and office.tick(10) == [(2, call(10, [0, 1]))]
+
+  _ = office.tick(59)
+  expect office.ledger.unserved() == [0, 1]
+  _ = office.tick(60)
+  expect office.ledger.unserved() == [1]
+}
+
+test "a bid wins nothing once it's over ten minutes old, and is asked for again" {
+  var office = after_call()
+  _ = office.receive(1, bids(0, :price(300), :price(400)))
+  now = each(600, 601)
+  expect office.tick(now).has((1, call(now, [0, 1])))
+  expect office.ledger.unserved().size == if now == 600 { 1 } else { 2 }
+}
+
+test "a tie goes to the first truck and the first pickup" {
+  var office = after_call()
+  for truck in [2, 1] { _ = office.receive(truck, bids(0, :price(50), :price(50))) }
+  _ = office.tick(1)
+  expect office.ledger.statuses[0].truck() == 1 and office.ledger.unserved() == [1]
+}
+
+test "a truck isn't asked again after it refuses, or after its shift" {
+  var office = after_call()
+  _ = office.receive(1, bids(0, :refusal(:no_time), :refusal(:too_heavy)))
+  expect office.tick(8000) == [(2, call(8000, [0, 1]))]
+  expect office.tick(9001).is_empty() and office.ledger.unserved() == [0, 1]
+}
