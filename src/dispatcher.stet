@@ -2,6 +2,7 @@
 //
 // Each waste has its own auction, which sells one pickup at a time to the lowest bid of all. The
 // winner bids again before the next sale, since a street next to the one it won is now cheap.
+import ./agreement { after_hearing }
 import ./bidder { Bidder }
 import ./clock { Seconds, Time }
 import ./ledger { Ledger }
@@ -32,6 +33,13 @@ pub fn Dispatcher.new(roster: Frozen<Roster>, timing: Timing) -> Dispatcher {
 
 // Handles a truck's message, and returns the reply.
 pub fn Dispatcher.receive(edit self, truck: TruckId, message: ToDispatcher) -> ToTruck? {
+  claim @ledger.statuses.size == (old @ledger).statuses.size
+  claim every id, status in (old @ledger).statuses {
+    @ledger.statuses[id] == after_hearing(status, id, truck, message)
+  }
+
+  claim result is not some(:award(_))
+
   match message {
     :bids(bids) => @bidders[truck].hear_bids(bids)
     :accepted(award) => @ledger.record_accepted(truck, award)
@@ -48,6 +56,19 @@ pub fn Dispatcher.receive(edit self, truck: TruckId, message: ToDispatcher) -> T
 
 // Makes the sales that are ready, and returns the messages that it's time to send.
 pub fn Dispatcher.tick(edit self, now: Time) -> List<(TruckId, ToTruck)> {
+  // Time alone never takes a pickup from a truck, and an award is only sent while it's open.
+  claim @ledger.statuses.size == (old @ledger).statuses.size
+  claim every id, status in (old @ledger).statuses {
+    @ledger.statuses[id] == status
+      or (status is :unserved
+        and @ledger.statuses[id] is :awaiting(_, award)
+        and award.pickup == id)
+  }
+
+  claim every sent in result {
+    if sent.1 is :award(award) { @ledger.is_awaiting(sent.0, award) }
+  }
+
   unserved = @ledger.unserved()
   lots = List.filled_by(@bidders.size, truck => @lots_for(truck, now, unserved))
   var messages = List<(TruckId, ToTruck)>()

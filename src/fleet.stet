@@ -1,9 +1,12 @@
 // All the nodes, and the packets between them. Nothing here decides when a packet arrives: a caller
 // may deliver each at any time, any number of times, or never.
+import ./agreement { is_honest, is_live, is_true_of }
 import ./clock { Time }
 import ./dispatcher { Dispatcher }
+import ./ledger { Ledger }
+import ./logbook { Logbook }
 import ./protocol { Timing, ToDispatcher, ToTruck }
-import ./roster { Roster, TruckId }
+import ./roster { PickupId, Roster, TruckId }
 import ./truck { Truck }
 
 pub type Packet = to_truck(TruckId, ToTruck) | from_truck(TruckId, ToDispatcher)
@@ -16,6 +19,48 @@ pub type Fleet {
   pub readonly trucks: List<Truck>,
   pub readonly air: Air = Air {},
 }
+  // The dispatcher's list is true of every truck.
+  claim every id, truck in @trucks { agrees(@dispatcher.ledger, id, truck.logbook) }
+  // No packet in the air can make it false, whenever and however often it arrives.
+  claim every _, packet in @air.packets { is_harmless(packet, @dispatcher.ledger, @trucks) }
+
+spec fn agrees(list: Ledger, id: TruckId, log: Logbook) -> Bool {
+  every pickup: PickupId {
+    is_true_of(list.statuses.get(pickup) else :unserved, pickup, id, log)
+  }
+}
+
+spec fn is_harmless(packet: Packet, list: Ledger, trucks: [Truck]) -> Bool {
+  match packet {
+    :from_truck(id, message) => id < trucks.size and is_honest(message, trucks[id].logbook)
+    :to_truck(id, :award(award)) =>
+      list.is_awaiting(id, award) or id >= trucks.size or not is_live(award, trucks[id].logbook)
+    :to_truck(_, _) => true
+  }
+}
+
+// Two crews never both have a pickup, whether collected or still to do.
+pub proof fn no_pickup_has_two_crews(fleet: Fleet, pickup: PickupId, a: TruckId, b: TruckId) {
+  require a < b < fleet.trucks.size
+
+  claim not (fleet.trucks[a].logbook.holds(pickup) and fleet.trucks[b].logbook.holds(pickup))
+}
+
+// What the dispatcher's list tells the fleet's manager is so.
+pub proof fn the_list_does_not_lie(fleet: Fleet, pickup: PickupId, id: TruckId) {
+  require pickup < fleet.dispatcher.ledger.statuses.size, id < fleet.trucks.size
+
+  spec status = fleet.dispatcher.ledger.statuses[pickup]
+  spec log = fleet.trucks[id].logbook
+  claim if status == :collected(id) { log.collected.has(pickup) }
+  claim if status == :assigned(id) {
+    log.collected.has(pickup) or log.promised.has(pickup) or log.is_broken
+  }
+
+  claim if status == :unserved {
+    not log.collected.has(pickup) and not log.promised.has(pickup)
+  }
+}
 
 pub data Air { packets: Map<PacketId, Packet> = Map(), sent: Int = 0 }
 
@@ -27,12 +72,16 @@ fn Air.send(edit self, take packet: Packet) {
 pub data RouteDoesNotFit { truck: TruckId }
 
 pub fn Fleet.new(roster: Frozen<Roster>, timing: Timing) -> Fleet {
+  office = Dispatcher(roster, timing)
   var trucks = List<Truck>()
   for id in 0..roster.crews.size {
+    invariant trucks.size == id
+    invariant every i, truck in trucks { agrees(office.ledger, i, truck.logbook) }
+
     trucks.push(Truck.of(roster, id, timing) else fail RouteDoesNotFit { truck: id })
   }
 
-  Fleet { dispatcher: Dispatcher(roster, timing), trucks }
+  Fleet { dispatcher: office, trucks }
 }
 
 pub fn Fleet.tick_truck(edit self, now: Time, id: TruckId) {

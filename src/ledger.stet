@@ -50,7 +50,19 @@ pub fn Ledger.record_declined(edit self, truck: TruckId, award: Award) {
 }
 
 // A broken truck's report is final, so whatever it doesn't list is free for the auction.
+pub spec fn Status.after_report(self, pickup: PickupId, truck: TruckId, report: Report) -> Status {
+  if report.collected.has(pickup) { return :collected(truck) }
+  match self {
+    :assigned(holder) | :awaiting(holder, _) if holder == truck and report.is_broken => :unserved
+    else => self
+  }
+}
+
 pub fn Ledger.record_report(edit self, truck: TruckId, report: Report) {
+  claim every id, status in old @statuses {
+    @statuses[id] == status.after_report(id, truck, report)
+  }
+
   for pickup in report.collected { @statuses[pickup] = :collected(truck) }
   if not report.is_broken { return }
   for edit status in @statuses {

@@ -31,6 +31,10 @@ pub data Roster { city: City, dumps: List<Dump>, crews: List<Crew>, pickups: Lis
 
 // The pickups that a truck starts the day with, in the order that it visits them.
 pub fn Roster.own_pickups(self, truck: TruckId) -> List<PickupId> {
+  claim every id: PickupId {
+    result.has(id) == (id < @pickups.size and @pickups[id].truck == truck)
+  }
+
   var own = List<PickupId>()
   for id, pickup in @pickups {
     if pickup.truck == truck { own.push(id) }

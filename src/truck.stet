@@ -1,9 +1,10 @@
 // The rules that a truck follows. It knows the roster, its own state and what it hears.
+import ./agreement { decides_only, is_honest, is_honest_report, keeps_its_word }
 import ./clock { Time }
 import ./logbook { Logbook }
 import ./planner { Planner }
 import ./protocol { Award, Bids, Call, Report, Timing, ToDispatcher, ToTruck }
-import ./roster { Roster, TruckId }
+import ./roster { PickupId, Roster, TruckId }
 import ./route { Route }
 
 pub type Truck {
@@ -16,6 +17,13 @@ pub type Truck {
 
 // Returns none if the truck's own pickups don't fit.
 pub fn Truck.of(roster: Frozen<Roster>, id: TruckId, timing: Timing) -> Truck? {
+  claim if result is some(truck) {
+    every pickup: PickupId {
+      truck.logbook.holds(pickup)
+        == (pickup < roster.pickups.size and roster.pickups[pickup].truck == id)
+    }
+  }
+
   Truck {
     route: try planner.first_route(roster, id),
     logbook: Logbook(roster.own_pickups(id)),
@@ -25,6 +33,9 @@ pub fn Truck.of(roster: Frozen<Roster>, id: TruckId, timing: Timing) -> Truck? {
 
 // Does the work that's due by now, and returns a report if it's time to send one.
 pub fn Truck.tick(edit self, now: Time) -> Report? {
+  claim keeps_its_word(old @logbook, @logbook), decides_only(none, old @logbook, @logbook)
+  claim if result is some(report) { is_honest_report(report, @logbook) }
+
   while not @logbook.is_broken
       and @route.legs.get(@legs_done) is some(leg)
       and leg.end.time <= now {
@@ -43,12 +54,22 @@ pub fn Truck.tick(edit self, now: Time) -> Report? {
 
 // The truck stops for the rest of the day, but its radio still works.
 pub fn Truck.break_down(edit self, now: Time) {
+  claim keeps_its_word(old @logbook, @logbook), decides_only(none, old @logbook, @logbook)
+
   @logbook.break_down()
   @report_due = now
 }
 
 // Handles a message, and returns the reply.
 pub fn Truck.receive(edit self, now: Time, message: ToTruck) -> ToDispatcher? {
+  claim keeps_its_word(old @logbook, @logbook)
+  claim decides_only(
+    if message is :award(award) { some(award) } else { none },
+    old @logbook,
+    @logbook,
+  )
+  claim if result is some(reply) { is_honest(reply, @logbook) }
+
   match message {
     :call(call) => if @logbook.is_broken { none } else { :bids(@bid(now, call)) }
     :award(award) => if @consider(now, award) { :accepted(award) } else { :declined(award) }
