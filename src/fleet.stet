@@ -11,6 +11,12 @@ import ./truck { Truck }
 
 pub type Packet = to_truck(TruckId, ToTruck) | from_truck(TruckId, ToDispatcher)
 
+pub fn Packet.truck(self) -> TruckId {
+  match self {
+    :to_truck(id, _) | :from_truck(id, _) => id
+  }
+}
+
 // Packets are numbered from 0, in the order that they're sent.
 pub type PacketId = Int
 
