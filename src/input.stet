@@ -1,0 +1,146 @@
+// Reads a scenario from JSON, and turns its names into positions. README.md describes the format.
+import json { Json }
+import ./city { City, Street }
+import ./clock { Seconds, Time }
+import ./protocol { Timing }
+import ./radio { Conditions, Outage }
+import ./roster { Crew, Dump, Kg, Pickup, Roster }
+import ./simulation { Breakdown, Scenario }
+
+pub data Invalid { message: Text }
+
+type Name = Text where is_printable(it), "can't be blank or have control characters"
+type ClockText = Text where clock.parse(it) is not none, "must be a time from 00:00 to 47:59"
+
+data Document is Json {
+  streets: List<StreetEntry>,
+  dumps: List<DumpEntry>,
+  trucks: List<TruckEntry>,
+  radio: Conditions = Conditions {},
+  timing: Timing = Timing {},
+}
+
+data StreetEntry { name: Name, from: Name, to: Name, drive_seconds: Seconds, one_way: Bool = false }
+data DumpEntry { name: Name, at: Name, wastes: List<Name>, unloading_seconds: Seconds }
+data PickupEntry { street: Name, kg: Kg, loading_seconds: Seconds }
+
+data Period { from: ClockText, until: ClockText } where from < until, "must end after it begins"
+
+data TruckEntry {
+  name: Name,
+  waste: Name,
+  capacity_kg: Kg,
+  depot: Name,
+  shift: Period,
+  route: List<PickupEntry>,
+  breaks_down_at: ClockText? = none,
+  radio_outages: List<Period> = [],
+}
+
+fn is_printable(name: Str) -> Bool {
+  not name.is_blank() and not name.char_list().any(char => char.is_unsafe_to_print())
+}
+
+fn time_of(text: ClockText) -> Time { clock.parse(text) else panic("a ClockText is a time") }
+
+// The position of each name of one kind, such as "street".
+type Names { kind: Text, positions: Map<Text, Size> }
+
+fn Names.new(kind: Str, names: [Text]) -> Names {
+  var positions = Map<Text, Size>()
+  for position, name in names {
+    if positions.has(name) { fail Invalid { message: "two {kind}s are named {name}" } }
+    positions[name] = position
+  }
+
+  Names { kind, positions }
+}
+
+fn Names.position(self, name: Str) -> Size {
+  @positions.get(name) else fail Invalid { message: "there's no {@kind} named {name}" }
+}
+
+pub fn parse(source: [u8]) -> Scenario {
+  document = json.decode_strict<Document>(source) catch e { fail Invalid { message: "{e}" } }
+  var breakdowns = List<Breakdown>(), outages = List<Outage>()
+  for truck, entry in document.trucks {
+    if entry.breaks_down_at is some(at) { breakdowns.push(Breakdown { truck, at: time_of(at) }) }
+    for period in entry.radio_outages {
+      outages.push(Outage { truck, from: time_of(period.from), until: time_of(period.until) })
+    }
+  }
+
+  Scenario {
+    roster: Frozen.of(roster_of(document)),
+    timing: document.timing,
+    breakdowns,
+    conditions: document.radio,
+    outages,
+  }
+}
+
+fn roster_of(document: Document) -> Roster {
+  _ = Names("truck", document.trucks.map(entry => entry.name))
+  _ = Names("dump", document.dumps.map(entry => entry.name))
+
+  var junction_names = Set<Text>()
+  for entry in document.streets { junction_names.extend([entry.from, entry.to]) }
+  junctions = Names("junction", junction_names.keys())
+
+  streets = document.streets.map(entry => Street {
+    name: entry.name,
+    from: junctions.position(entry.from),
+    to: junctions.position(entry.to),
+    drive_seconds: entry.drive_seconds,
+    is_one_way: entry.one_way,
+  })
+
+  dumps = document.dumps.map(entry => Dump {
+    name: entry.name,
+    at: junctions.position(entry.at),
+    wastes: entry.wastes,
+    unloading_seconds: entry.unloading_seconds,
+  })
+
+  crews = document.trucks.map(entry => crew_of(entry, junctions, dumps))
+  pickups = pickups_of(document.trucks, streets)
+  Roster { city: City(junction_names.keys(), streets), dumps, crews, pickups }
+}
+
+fn crew_of(entry: TruckEntry, junctions: Names, dumps: [Dump]) -> Crew {
+  if not dumps.any(dump => dump.wastes.has(entry.waste)) {
+    fail Invalid { message: "no dump takes {entry.waste}, which {entry.name} carries" }
+  }
+
+  Crew {
+    name: entry.name,
+    waste: entry.waste,
+    capacity_kg: entry.capacity_kg,
+    depot: junctions.position(entry.depot),
+    shift_start: time_of(entry.shift.from),
+    shift_end: time_of(entry.shift.until),
+  }
+}
+
+fn pickups_of(trucks: [TruckEntry], streets: [Street]) -> List<Pickup> {
+  names = Names("street", streets.map(street => street.name))
+  var pickups = List<Pickup>(), listed = Set<(Text, Text)>()
+  for truck, entry in trucks {
+    for stop in entry.route {
+      if listed.has((stop.street, entry.waste)) {
+        fail Invalid { message: "{stop.street} is listed twice for {entry.waste}" }
+      }
+
+      listed.add((stop.street, entry.waste))
+      pickups.push(Pickup {
+        street: streets[names.position(stop.street)],
+        waste: entry.waste,
+        kg: stop.kg,
+        loading_seconds: stop.loading_seconds,
+        truck,
+      })
+    }
+  }
+
+  pickups
+}
