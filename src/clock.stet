@@ -9,8 +9,12 @@ pub type Seconds = Int where 0 <= it <= horizon
 // Seconds since the midnight before the shifts.
 pub type Time = Int where it >= 0
 
+pub type ClockText = Text where parse(it) is not none, "must be a time from 00:00 to 47:59"
+
+pub fn time_of(text: ClockText) -> Time { parse(text) else panic("a ClockText is a time") }
+
 // Reads HH:MM, from 00:00 to 47:59.
-pub fn parse(text: Str) -> Time? {
+fn parse(text: Str) -> Time? {
   (hour_digits, some(minute_digits)) = text.cut(':') else return none
   if hour_digits.size != 2 or minute_digits.size != 2 { return none }
   hours = try hour_digits.parse_digits(10)

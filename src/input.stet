@@ -1,7 +1,7 @@
 // Reads a scenario from JSON, and turns its names into positions. README.md describes the format.
 import json { Json }
 import ./city { City, Street }
-import ./clock { Seconds, Time }
+import ./clock { ClockText, Seconds, time_of }
 import ./protocol { Timing }
 import ./radio { Conditions, Outage }
 import ./roster { Crew, Dump, Kg, Pickup, Roster }
@@ -10,7 +10,6 @@ import ./simulation { Breakdown, Scenario }
 pub data Invalid { message: Text }
 
 type Name = Text where is_printable(it), "can't be blank or have control characters"
-type ClockText = Text where clock.parse(it) is not none, "must be a time from 00:00 to 47:59"
 
 data Document is Json {
   streets: List<StreetEntry>,
@@ -40,8 +39,6 @@ data TruckEntry {
 fn is_printable(name: Str) -> Bool {
   not name.is_blank() and not name.char_list().any(char => char.is_unsafe_to_print())
 }
-
-fn time_of(text: ClockText) -> Time { clock.parse(text) else panic("a ClockText is a time") }
 
 // The position of each name of one kind, such as "street".
 type Names { kind: Text, positions: Map<Text, Size> }
@@ -129,6 +126,10 @@ fn pickups_of(trucks: [TruckEntry], streets: [Street]) -> List<Pickup> {
     for stop in entry.route {
       if listed.has((stop.street, entry.waste)) {
         fail Invalid { message: "{stop.street} is listed twice for {entry.waste}" }
+      }
+
+      if stop.kg > entry.capacity_kg {
+        fail Invalid { message: "{stop.street} weighs more than {entry.name} can carry" }
       }
 
       listed.add((stop.street, entry.waste))

@@ -51,6 +51,9 @@ test "names have to be known, and used once" {
   expect complaint(`"waste": "glass"`, `"waste": "tin"`) == "no dump takes tin, which Bo carries"
 }
 
+expect complaint(`"kg": 50`, `"kg": 500`) == "accepted"
+expect complaint(`"kg": 50`, `"kg": 501`) == "Elm weighs more than Bo can carry"
+
 test "a bad field is named" {
   expect complaint("26:00", "02:00") == `"trucks[0].shift": must end after it begins`
   expect complaint("00:10", "0:10")

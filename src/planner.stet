@@ -11,9 +11,9 @@ import ./roster { Crew, PickupId, Roster, TruckId }
 import ./route { Route, Task }
 
 pub table Refusal | explanation: Str {
-  wrong_waste     | "carries other waste"
-  too_heavy       | "is too small"
-  no_time         | "can't fit it in its shift"
+  wrong_waste     | "wrong waste"
+  too_heavy       | "too heavy"
+  no_time         | "no time"
 }
 
 // A price is how much later the crew would be back at its depot.

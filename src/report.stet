@@ -1,0 +1,130 @@
+// Describes how a day turned out. The routes are what the trucks really drove and plan, while the
+// list of streets is what the dispatcher has heard.
+import unicode
+import ./clock { Time }
+import ./fleet { Fleet }
+import ./ledger { Status }
+import ./roster { PickupId, Roster, TruckId }
+import ./route { Leg }
+import ./simulation { Breakdown, Scenario }
+
+data Outcome { roster: read Roster, breakdowns: [Breakdown], fleet: read Fleet, now: Time }
+
+type Row = List<Text>
+
+pub fn describe(scenario: Scenario, fleet: Fleet, now: Time) -> Text {
+  outcome = Outcome { roster: scenario.roster, breakdowns: scenario.breakdowns, fleet, now }
+  var text = summary(fleet.dispatcher.ledger.statuses, now)
+  for truck in 0..fleet.trucks.size { text += outcome.route(truck) }
+  text + outcome.streets() + outcome.unheard() + outcome.unserved(now >= scenario.closing_time())
+}
+
+fn summary(statuses: [Status], now: Time) -> Text {
+  "At {clock.format(now)}: {statuses.count(status => status is :collected(_))} collected, "
+    + "{statuses.count(status => status is :assigned(_))} assigned, "
+    + "{statuses.count(status => status is :awaiting(_, _))} awaiting confirmation, "
+    + "{statuses.count(status => status is :unserved)} unserved\n"
+}
+
+fn section(title: Str, rows: [Row], alignments: [unicode.Align] = []) -> Text {
+  body = if rows.is_empty() { "none" } else { unicode.format_table(rows, alignments) }
+  "\n{title}\n" + body.lines().map(line => "  {line}\n").join("")
+}
+
+fn Outcome.name(self, truck: TruckId) -> Str { @roster.crews[truck].name }
+
+fn Outcome.route(self, id: TruckId) -> Text {
+  truck = @fleet.trucks[id]
+  var rows = truck.route.legs[..truck.legs_done].map(leg => @leg_row(id, leg, "done"))
+  if truck.logbook.is_broken {
+    breakdown = @breakdowns.first_where(event => event.truck == id) else panic("it broke down")
+    rows.push([clock.format(breakdown.at), "", "", "broke down"])
+  } else {
+    rows.append(truck.route.legs[truck.legs_done..].map(leg => @leg_row(id, leg, "planned")))
+  }
+
+  crew = truck.route.crew
+  limits = "{crew.waste}, up to {crew.capacity_kg} kg, until {clock.format(crew.shift_end)}"
+  section("Route of {crew.name} ({limits})", rows, [:left, :left, :right])
+}
+
+fn Outcome.leg_row(self, truck: TruckId, leg: Leg, progress: Str) -> Row {
+  task = match leg.task {
+    :collect(id, pass) => {
+      pickup = @roster.pickups[id]
+      junctions = @roster.city.junction_names
+      origin = if pickup.truck == truck { "" } else { ", for {@name(pickup.truck)}" }
+      "collect {pickup.street.name} ({junctions[pass.entry]} to {junctions[pass.exit]}){origin}"
+    }
+    :unload(id) => "unload at {@roster.dumps[id].name}"
+    :park => "park at the depot"
+  }
+
+  [clock.format(leg.end.time), progress, "{leg.end.load_kg} kg", task]
+}
+
+// A row for each pickup that `remark` has something to say about.
+fn Outcome.pickup_rows(self, remark: fn(PickupId, Status) -> Text?) -> List<Row> {
+  var rows = List<Row>()
+  for id, status in @fleet.dispatcher.ledger.statuses {
+    pickup = @roster.pickups[id]
+    rows.push([pickup.street.name, pickup.waste, remark(id, status) else continue])
+  }
+
+  rows
+}
+
+fn Outcome.streets(self) -> Text {
+  rows = @pickup_rows((_, status) => match status {
+    :collected(truck) => "collected by {@name(truck)}"
+    :assigned(truck) => "assigned to {@name(truck)}"
+    :awaiting(truck, _) => "awaiting confirmation from {@name(truck)}"
+    :unserved => "unserved"
+  })
+
+  section("The dispatcher's list", rows)
+}
+
+fn Outcome.unheard(self) -> Text {
+  rows = @pickup_rows((id, status) => @news_about(id, status))
+  if rows.is_empty() { "" } else { section("What the dispatcher hasn't heard", rows) }
+}
+
+// What the pickup's truck knows, and its status doesn't show.
+fn Outcome.news_about(self, id: PickupId, status: Status) -> Text? {
+  if status is :collected(_) { return none }
+  truck = try status.truck()
+  log = @fleet.trucks[truck].logbook
+  if log.collected.has(id) { return "{@name(truck)} has collected it" }
+  if log.is_broken { return "nobody has it, as {@name(truck)} broke down" }
+  :awaiting(_, award) = status else return none
+  if log.promised.has(id) { return "{@name(truck)} has accepted it" }
+  if log.declined.has(award) { return "nobody has it, as {@name(truck)} declined it" }
+  "nobody has it, as the award hasn't reached {@name(truck)}"
+}
+
+fn Outcome.unserved(self, is_day_over: Bool) -> Text {
+  rows =
+    @pickup_rows((id, status) => if status is :unserved { some(@why_unserved(id)) } else { none })
+  section(if is_day_over { "Left for tomorrow" } else { "Unserved so far" }, rows)
+}
+
+// What the working trucks for its waste have said about a pickup.
+fn Outcome.why_unserved(self, id: PickupId) -> Text {
+  var trucks_by_answer = Map<Text, List<Text>>()
+  for truck, heard in @fleet.dispatcher.bidders {
+    if heard.is_broken or @roster.crews[truck].waste != @roster.pickups[id].waste { continue }
+    answer = if heard.refusals.get(id) is some(refusal) {
+      refusal.explanation
+    } else if heard.price(@now, id) is none {
+      "no current bid"
+    } else {
+      "bidding"
+    }
+
+    trucks_by_answer.get_or_insert(answer, []).push(@name(truck))
+  }
+
+  if trucks_by_answer.is_empty() { return "no working truck takes this waste" }
+  trucks_by_answer.map((answer, trucks) => "{answer}: {trucks.join(", ")}").join("; ")
+}

@@ -1,0 +1,41 @@
+import ./radio { Conditions, Outage }
+import ./roster { Crew }
+import ./samples { crew_until, pickup_on, straight_road }
+
+// Ada breaks down at once, leaving block 3. If Bo can take it, his bid is heard at second 4, and
+// the award reaches him at second 6. His radio fails for good at `cut_at`.
+fn report_with(bo: Crew, cut_at: Time, until: Time) -> Text {
+  crews = [Crew { ..crew_until(3000), name: "Ada" }, Crew { ..bo, name: "Bo" }]
+  scenario = Scenario {
+    roster: straight_road(crews, [pickup_on(3)]),
+    breakdowns: [Breakdown { truck: 0, at: 0 }],
+    conditions: Conditions { loss_percent: 0, repeat_percent: 0, max_delay_seconds: 1 },
+    outages: [Outage { truck: 1, from: cut_at, until: 9000 }],
+  }
+
+  describe(scenario, simulation.run(scenario, until, _ => {}), until)
+}
+
+test "an unconfirmed award is shown with what really became of it" {
+  (cut_at, until, news) = each(
+    (6, 6600, "nobody has it, as the award hasn't reached Bo"),
+    (7, 60, "Bo has accepted it"),
+    (7, 6600, "Bo has collected it"),
+  )
+
+  text = report_with(crew_until(3000), cut_at, until)
+  expect text.contains("0 collected, 0 assigned, 1 awaiting confirmation, 0 unserved")
+  expect text.contains("list\n  block 3  refuse  awaiting confirmation from Bo\n")
+  expect text.contains("hasn't heard\n  block 3  refuse  {news}\n")
+}
+
+test "a street that's left for tomorrow says why" {
+  (bo, cut_at, reason) = each(
+    (crew_until(300), 8000, "no time: Bo"),
+    (Crew { ..crew_until(3000), capacity_kg: 99 }, 8000, "too heavy: Bo"),
+    (crew_until(3000), 0, "no current bid: Bo"),
+    (crew_until(3000, "glass"), 8000, "no working truck takes this waste"),
+  )
+
+  expect report_with(bo, cut_at, 6600).ends_with("Left for tomorrow\n  block 3  refuse  {reason}\n")
+}
