@@ -3,11 +3,12 @@ import cli
 import io
 import system
 import ./clock { ClockText }
-import ./radio { Percent }
 import ./fleet
 import ./input
+import ./radio { Percent }
 import ./report
 import ./simulation { Scenario }
+import ./transcript
 
 // Simulates garbage trucks that bid for a broken truck's streets, over a patchy radio.
 data Options {
@@ -15,6 +16,7 @@ data Options {
   seed: Int?,                // use this seed for the radio's luck
   loss: Percent?,            // lose this percentage of messages
   until: ClockText?,         // stop at this time, and not an hour after the last shift
+  trace: Bool,               // print each radio message first
 }
 
 Options is cli.Cli { scenario as "SCENARIO", until as "--until HH:MM" }
@@ -42,7 +44,11 @@ fn main() -> u8 {
 
   until = options.until.map(text => clock.time_of(text)) else scenario.closing_time()
   io.with_stdout(print => {
-    nodes = simulation.run(scenario, until, _ => {})
+    nodes = simulation.run(scenario, until, sent => {
+      if options.trace { print(transcript.line(scenario.roster, sent)) }
+    })
+
+    if options.trace { print("\n") }
     print(report.describe(scenario, nodes, until))
   }) catch failure {
     return match failure {

@@ -47,3 +47,20 @@ test "a bad scenario exits with 1, and a bad command line with 2" with scenarios
     expect run_command("village --until noon").exit_code == 2
   })
 }
+
+test "--trace shows a lost acceptance being made good, and then the same report" with scenarios {
+  with_tool(() => {
+    output = run_command("village --trace").stdout
+    expect output.ends_with("\n\n{village_report}")
+    expect output.contains("""
+      06:20:17 Bo > dispatcher: bids on 1 of 2 streets, from 8m00s for Brook Way [+2s]
+      06:20:18 dispatcher > Bo: award 1 (Brook Way) at 8m00s [+5s]
+      06:20:23 Bo > dispatcher: accepted award 1 (Brook Way) [lost]
+      06:20:28 dispatcher > Bo: award 1 (Brook Way) at 8m00s [+2s]
+      06:20:30 Bo > dispatcher: accepted award 1 (Brook Way) [+2s]
+      """)
+
+    expect run_command("village --trace --seed 1").stdout == output
+    expect run_command("village --trace --seed 2").stdout != output
+  })
+}
