@@ -154,17 +154,23 @@ pub fn first_route(roster: Frozen<Roster>, truck: TruckId) -> Route? {
 }
 
 // Prices extra pickups for one route at one moment.
-pub type Planner {
-  route: read Route,
-  now: Time,
-  order: List<PickupId>,
-  out: List<List<Way>>,
-  home: List<List<Way>>,
+pub type Planner { route: read Route, now: Time, order: List<PickupId>, gaps: List<Gap> }
+
+data Gap { out: List<Front>, home: List<Front> }
+
+// The unbeaten ways that share an end, from the quickest and heaviest to the slowest and lightest.
+data Front { at: Junction, ways: List<Way> }
+
+fn fronts(ways: [Way]) -> List<Front> {
+  ways.group_by(way => way.at).map((at, group) => Front { at, ways: unbeaten(group) })
 }
 
 pub fn Planner.new(route: Route, now: Time) -> Planner {
   order = route.pickups_ahead(now)
-  Planner { route, now, order, out: ways_out(route, now, order), home: ways_home(route, order) }
+  out = ways_out(route, now, order)
+  home = ways_home(route, order)
+  gaps = List.filled_by(out.size, gap => Gap { out: fronts(out[gap]), home: fronts(home[gap]) })
+  Planner { route, now, order, gaps }
 }
 
 pub fn Planner.quote(self, id: PickupId) -> Quote {
@@ -192,23 +198,32 @@ fn Planner.best_slot(self, id: PickupId) -> Slot {
   room_kg = @route.crew.capacity_kg - pickup.kg
   var best: Slot? = none, to_beat = @route.crew.shift_end + 1
   for pass in pickup.street.passes() {
-    for gap, ways in @out {
-      for out in ways {
-        if out.kg > room_kg { continue }
-        collected_at =
-          out.seconds + (map.drive(out.at, pass.entry) else continue) + pickup.work_seconds()
-        for home in @home[gap] {
-          if collected_at + home.seconds >= to_beat { break }  // The rest are slower still.
-          if out.kg + home.kg > room_kg { continue }
-          finish = collected_at + (map.drive(pass.exit, home.at) else continue) + home.seconds
-          if finish < to_beat {
-            best = Slot { gap, finish }
-            to_beat = finish
-          }
+    for index, gap in @gaps {
+      for out in gap.out {
+        there = (map.drive(out.at, pass.entry) else continue) + pickup.work_seconds()
+        for home in gap.home {
+          detour = there + (map.drive(pass.exit, home.at) else continue)
+          to_beat =
+            detour + (quickest_pair(out.ways, home.ways, room_kg, to_beat - detour) else continue)
+          best = Slot { gap: index, finish: to_beat }
         }
       }
     }
   }
 
   best else fail Refusal.no_time
+}
+
+// The least time, if it's under `to_beat`, of a way from each front that together fit in `room_kg`.
+fn quickest_pair(outs: [Way], homes: [Way], room_kg: Int, to_beat: Int) -> Int? {
+  var least = to_beat, first_fit = homes.size
+  for out in outs {
+    if out.seconds + homes[0].seconds >= least { break }
+
+    // Each way out is lighter than the last, and so may leave room for a quicker way home.
+    while first_fit > 0 and out.kg + homes[first_fit - 1].kg <= room_kg { first_fit -= 1 }
+    if homes.get(first_fit) is some(home) { least = min(least, out.seconds + home.seconds) }
+  }
+
+  if least < to_beat { least } else { none }
 }
