@@ -10,8 +10,9 @@ pub type Bidder {
   // A refusal never goes stale, since a truck only gains work and loses time.
   pub readonly refusals: Map<PickupId, Refusal> = Map(),
   prices: Map<PickupId, Seconds> = Map(),
-  priced_at: Time = 0,        // prices from any earlier call are out of date
-  owing_since: Time? = none,  // when the dispatcher began to need an answer
+  must_bid_again: Bool = false,  // its prices are from before its last award
+  priced_at: Time = 0,           // prices from any earlier call are out of date
+  owing_since: Time? = none,     // when the dispatcher began to need an answer
   next_try: Time = 0,
   timing: Timing,
 }
@@ -22,6 +23,7 @@ pub fn Bidder.hear_bids(edit self, bids: Bids) {
   is_current = @award is none and bids.asked_at >= @priced_at
   if is_current {
     @prices.clear()
+    @must_bid_again = false
     @priced_at = bids.asked_at
   }
 
@@ -39,25 +41,30 @@ pub fn Bidder.hear_breakdown(edit self) { @is_broken = true }
 // had changed, so either way it has to bid again.
 pub fn Bidder.set_award(edit self, now: Time, award: Award?) {
   @award = award
-  @prices.clear()
+  @must_bid_again = true
   @priced_at = now
   @owing_since = none
 }
 
 // The truck's price for a pickup, unless it's stale.
 pub fn Bidder.price(self, now: Time, pickup: PickupId) -> Seconds? {
-  if now - @priced_at > @timing.bid_life_seconds { return none }
+  if @must_bid_again or now - @priced_at > @timing.bid_life_seconds { return none }
   @prices.get(pickup)
 }
 
 // Whether the truck has yet to answer its award, or to bid on one of these pickups.
 fn Bidder.owes_answer(self, pickups: [PickupId]) -> Bool {
-  @award is not none or pickups.any(pickup => not @prices.has(pickup))
+  @award is not none or pickups.any(pickup => @must_bid_again or not @prices.has(pickup))
 }
 
-// Whether a sale should wait for this truck, which may be about to bid less.
+// Whether the truck owes an answer, and hasn't been silent for too long.
 pub fn Bidder.is_worth_waiting_for(self, now: Time, pickups: [PickupId]) -> Bool {
   @owing_since is some(since) and now - since < @timing.patience_seconds and @owes_answer(pickups)
+}
+
+// Whether the truck's next bid may be as low as `price`, to judge by its last one.
+pub fn Bidder.may_match(self, pickup: PickupId, price: Seconds) -> Bool {
+  if @prices.get(pickup) is some(last) { last <= price } else { not @refusals.has(pickup) }
 }
 
 // Returns whether to radio the truck now, given the pickups that it could bid on.
@@ -68,7 +75,7 @@ pub fn Bidder.take_turn(edit self, now: Time, pickups: [PickupId]) -> Bool {
       @owing_since = now
       @next_try = now
     }
-    // Only an answer restores the dispatcher's patience, so a silent truck delays just one sale.
+    // Only an answer restores the dispatcher's patience, so a silent truck is waited for once.
     some(since) => if not is_owing and @priced_at >= since { @owing_since = none }
   }
 

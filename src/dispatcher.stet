@@ -1,7 +1,8 @@
 // The rules that the dispatcher follows. It knows the roster and what it hears.
 //
-// Each waste has its own auction, which sells one pickup at a time to the lowest bid of all. The
-// winner bids again before the next sale, since a street next to the one it won is now cheap.
+// Each waste has its own auction, which sells one pickup at a time, cheapest first. A winner has to
+// bid again before it wins more, since a street next to the one it won is now cheap and it has less
+// room. Meanwhile the pickups that it was lowest on are held back, and the others go on selling.
 import ./agreement { after_hearing }
 import ./bidder { Bidder }
 import ./clock { Seconds, Time }
@@ -101,16 +102,16 @@ fn Dispatcher.message_for(edit self, truck: TruckId, now: Time, pickups: [Pickup
   if heard.award is some(award) { :award(award) } else { :call(Call { asked_at: now, pickups }) }
 }
 
-// The lowest fresh bid from these trucks, once none of them is worth waiting for. A tie goes to the
-// truck, and then the pickup, that's first in the roster.
+// The lowest fresh bid from these trucks that no awaited truck may match. A tie goes to the truck,
+// and then the pickup, that's first in the roster.
 fn Dispatcher.winning_offer(self, trucks: [TruckId], now: Time, lots: [List<PickupId>]) -> Offer? {
-  if trucks.any(truck => @bidders[truck].is_worth_waiting_for(now, lots[truck])) { return none }
-
+  awaited = trucks.filter(truck => @bidders[truck].is_worth_waiting_for(now, lots[truck]))
   var best: Offer? = none
   for truck in trucks {
     for pickup in lots[truck] {
       price = @bidders[truck].price(now, pickup) else continue
       if best is some(offer) and offer.price <= price { continue }
+      if awaited.any(rival => @bidders[rival].may_match(pickup, price)) { continue }
       best = Offer { truck, pickup, price }
     }
   }

@@ -46,6 +46,14 @@ test "a winner bids again before the next sale, and its old bids don't count" {
   expect office.tick(8) == [(1, :award(Award { number: 2, pickup: 0, price: 300 }))]
 }
 
+test "while a winner is awaited, a pickup that another truck bid less for is sold" {
+  var office = after_call()
+  _ = office.receive(1, bids(0, :price(199), :price(400)))
+  _ = office.receive(2, bids(0, :price(200), :price(100)))
+  for now in 1..=2 { _ = office.tick(now) }
+  expect office.ledger.statuses is [:awaiting(1, _), :awaiting(2, _)]
+}
+
 test "a declined pickup is auctioned again" {
   var office = after_award()
   _ = office.receive(2, :declined(won))
