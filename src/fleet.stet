@@ -25,6 +25,10 @@ pub type Fleet {
   pub readonly trucks: List<Truck>,
   pub readonly air: Air = Air {},
 }
+  // The list begins with one status for each pickup, and stays that way.
+  claim every method {
+    @dispatcher.ledger.statuses.size == (old @dispatcher).ledger.statuses.size
+  }
   // The dispatcher's list is true of every truck.
   claim every id, truck in @trucks { agrees(@dispatcher.ledger, id, truck.logbook) }
   // No packet in the air can make it false, whenever and however often it arrives.
@@ -78,6 +82,10 @@ fn Air.send(edit self, take packet: Packet) {
 pub data RouteDoesNotFit { truck: TruckId }
 
 pub fn Fleet.new(roster: Frozen<Roster>, timing: Timing) -> Fleet {
+  claim if succeeds {
+    result.dispatcher.ledger.statuses.size == roster.pickups.size
+  }
+
   office = Dispatcher(roster, timing)
   var trucks = List<Truck>()
   for id in 0..roster.crews.size {
