@@ -12,3 +12,13 @@
 4. No crew takes the wrong kind of waste, carries more than its truck holds, or gets back to the depot late or loaded, counting its trips to the dump.
 5. No crew is held to a stale bid. It takes a street only if that still fits, and adds no more time than it bid.
 6. If the radio works, a street isn't left for tomorrow while a crew could fit it in.
+
+## Other rules
+- A crew finishes the leg that it's on, including the drive to it, before it changes course. One that's driving home reaches the depot first.
+- A crew bids before its shift begins, and after it has parked. It goes out again if there's time.
+- A street that's part done at a breakdown is auctioned whole. One that's finished in that very second counts as collected.
+- A broken truck is never repaired, its load stays on board, and its radio still works. The dispatcher learns of the breakdown only by that radio.
+- Equal bids go to the truck that's listed first, and then to the street that's listed first in the routes.
+- A truck that has refused a street isn't asked about it again, and no truck is asked to bid after its shift.
+- An outage loses a message that's either sent or due during it.
+- A scenario is refused if it has an unknown field or name, repeats a name, lists a street twice for one waste, or has a truck whose waste no dump takes.
