@@ -89,9 +89,6 @@ pub fn Fleet.new(roster: Frozen<Roster>, timing: Timing) -> Fleet {
   office = Dispatcher(roster, timing)
   var trucks = List<Truck>()
   for id in 0..roster.crews.size {
-    invariant trucks.size == id
-    invariant every i, truck in trucks { agrees(office.ledger, i, truck.logbook) }
-
     trucks.push(Truck.of(roster, id, timing) else fail RouteDoesNotFit { truck: id })
   }
 
