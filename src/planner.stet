@@ -8,7 +8,7 @@
 import ./city { Junction }
 import ./clock { Seconds, Time }
 import ./roster { Crew, PickupId, Roster, TruckId }
-import ./route { Route, Task }
+import ./route { Route, Task, pickups_on }
 
 pub table Refusal | explanation: Str {
   wrong_waste     | "wrong waste"
@@ -26,6 +26,21 @@ type Direction = forward | backward
 // room that it needs between there and the nearest visit to a dump.
 data Way { at: Junction, task: Task?, kg: Int, seconds: Int }
 
+// Whether each way has this pickup or a dump trip at its gap. With no pickup, it's parking instead.
+spec fn lead_to(ways: [Way], pickup: PickupId?) -> Bool {
+  every way in ways {
+    if way.task is some(task) { leads_to(task, pickup) }
+  }
+}
+
+spec fn leads_to(task: Task, pickup: PickupId?) -> Bool {
+  match task {
+    :collect(id, _) => pickup == id
+    :unload(_) => true
+    :park => pickup is none
+  }
+}
+
 // The rules for extending a way in one direction.
 data Search { roster: read Roster, crew: read Crew, direction: Direction }
 
@@ -42,6 +57,8 @@ fn Search.joined(self, way: Way, task: Task, near: Junction, far: Junction, work
 
 // The ways at the next gap, one pickup further on.
 fn Search.through(self, ways: [Way], id: PickupId) -> List<Way> {
+  claim lead_to(result, id)
+
   pickup = @roster.pickups[id]
   var next = List<Way>()
   for pass in pickup.street.passes() {
@@ -66,6 +83,8 @@ fn Search.through(self, ways: [Way], id: PickupId) -> List<Way> {
 
 // These ways, and the quickest that goes on to each dump, with the quickest of all first.
 fn Search.with_dump_trips(self, ways: [Way]) -> List<Way> {
+  claim every way in result { ways.has(way) or way.task is some(:unload(_)) }
+
   var all = copy ways
   for id, dump in @roster.dumps {
     if not dump.wastes.has(@crew.waste) { continue }
@@ -80,6 +99,8 @@ fn Search.with_dump_trips(self, ways: [Way]) -> List<Way> {
 
 // Of ways that share an end, keeps each that's lighter than all the quicker ones.
 fn unbeaten(take ways: List<Way>) -> List<Way> {
+  claim every way in result { (old ways).has(way) }
+
   ways.sort_by(way => (way.seconds, way.kg))
   var kept = List<Way>()
   for way in ways {
@@ -102,6 +123,9 @@ fn ways_out(route: Route, now: Time, order: [PickupId]) -> List<List<Way>> {
 
 // For each gap in `order`, the ways to do the rest and park.
 fn ways_home(route: Route, order: [PickupId]) -> List<List<Way>> {
+  claim result.size == order.size + 1
+  claim every gap, ways in result { lead_to(ways, order.get(gap)) }
+
   search = Search { roster: route.roster, crew: route.crew, direction: :backward }
 
   // Parking needs all of the truck's room, so that only an empty truck can do it.
@@ -114,10 +138,16 @@ fn ways_home(route: Route, order: [PickupId]) -> List<List<Way>> {
 
 // The route that works `order` soonest after what it's committed to, or none if that doesn't fit.
 fn quickest(route: Route, now: Time, order: [PickupId]) -> Route? {
+  claim if result is some(revised) {
+    revised.carries_on(route, now) and pickups_on(revised.legs) == route.pickups_begun(now) + order
+  }
+
   start = route.next_free(now)
   gaps = ways_home(route, order)
   var tasks = List<Task>(), gap = 0, at = start.at, load_kg = start.load_kg
   loop {
+    invariant 0 <= gap <= order.size and tasks.flat_map(task => task.pickups()) == order[..gap]
+
     task = try next_task(route, gaps[gap], at, load_kg)
     tasks.push(task)
     match task {
@@ -150,11 +180,18 @@ fn next_task(route: Route, ways: [Way], at: Junction, load_kg: Int) -> Task? {
 
 // The route that a truck starts the day with, or none if its own pickups don't fit.
 pub fn first_route(roster: Frozen<Roster>, truck: TruckId) -> Route? {
+  claim if result is some(first) {
+    identical(first.roster, roster)
+      and roster.crews.get(truck) == first.crew
+      and pickups_on(first.legs) == roster.own_pickups(truck)
+  }
+
   quickest(Route(roster, roster.crews[truck]), 0, roster.own_pickups(truck))
 }
 
 // Prices extra pickups for one route at one moment.
 pub type Planner { route: read Route, now: Time, order: List<PickupId>, gaps: List<Gap> }
+  claim @route.pickups_begun(@now) + @order == pickups_on(@route.legs)
 
 data Gap { out: List<Front>, home: List<Front> }
 
@@ -180,6 +217,10 @@ pub fn Planner.quote(self, id: PickupId) -> Quote {
 
 // The route with the pickup at its quoted price, or none if the quote is a refusal.
 pub fn Planner.route_with(self, id: PickupId) -> Route? {
+  claim if result is some(revised) {
+    revised.carries_on(@route, @now) and revised.adds(id, @route)
+  }
+
   slot = @best_slot(id) catch Refusal(_) { return none }
   var order = copy @order
   order.insert(slot.gap, id)

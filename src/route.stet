@@ -11,6 +11,16 @@ pub data Position { at: Junction, time: Time, load_kg: Kg }
 // The drive to a task, and then the task itself.
 pub data Leg { task: Task, start: Time, end: Position }
 
+// Whether the leg is done or under way.
+pub spec fn Leg.has_begun(self, now: Time) -> Bool { @start < now or @end.time <= now }
+
+pub spec fn Task.pickups(self) -> List<PickupId> {
+  if self is :collect(id, _) { [id] } else { [] }
+}
+
+// What these legs collect, in order.
+pub spec fn pickups_on(legs: [Leg]) -> List<PickupId> { legs.flat_map(leg => leg.task.pickups()) }
+
 pub type Route {
   pub readonly roster: Frozen<Roster>,
   pub readonly crew: Crew,
@@ -75,8 +85,30 @@ pub fn Route.new(take roster: Frozen<Roster>, take crew: Crew) -> Route {
   Route { roster, crew, legs: [] }
 }
 
+// Whether this is the same crew's day as `earlier`, with every leg that had begun left as it was,
+// and no new leg put in the past.
+pub spec fn Route.carries_on(self, earlier: Route, now: Time) -> Bool {
+  identical(@roster, earlier.roster)
+    and @crew == earlier.crew
+    and (every i, leg in earlier.legs {
+      if leg.has_begun(now) { @legs.get(i) == leg }
+    })
+    and (every i, leg in @legs { leg.start >= now or earlier.legs.get(i) == leg })
+}
+
+// Whether this collects just what `earlier` does, in the same order, with `pickup` put in once.
+pub spec fn Route.adds(self, pickup: PickupId, earlier: Route) -> Bool {
+  pickups = pickups_on(@legs)
+  any at in 0..pickups.size {
+    pickups[at] == pickup and pickups.without(at) == pickups_on(earlier.legs)
+  }
+}
+
 // How many legs it's too late to change. A crew finishes the leg that it's on.
 fn Route.committed(self, now: Time) -> Size {
+  claim result <= @legs.size
+  claim every i, leg in @legs { leg.has_begun(now) == (i < result) }
+
   @legs.find_where(leg => leg.start >= now and leg.end.time > now) else @legs.size
 }
 
@@ -91,8 +123,14 @@ pub fn Route.finish(self, now: Time) -> Time {
   max(position_after(@crew, @legs, @legs.size).time, now)
 }
 
+pub spec fn Route.pickups_begun(self, now: Time) -> List<PickupId> {
+  pickups_on(@legs[..@committed(now)])
+}
+
 // The pickups that the crew hasn't set out for yet, in order.
 pub fn Route.pickups_ahead(self, now: Time) -> List<PickupId> {
+  claim @pickups_begun(now) + result == pickups_on(@legs)
+
   @legs[@committed(now)..].filter_map(leg => if leg.task is :collect(id, _) {
     some(id)
   } else {
@@ -102,7 +140,10 @@ pub fn Route.pickups_ahead(self, now: Time) -> List<PickupId> {
 
 // This route with `tasks` in place of all that it isn't committed to, or none if they don't fit.
 pub fn Route.revised(self, now: Time, tasks: [Task]) -> Route? {
-  claim if result is some(revised) { identical(revised.roster, @roster) and revised.crew == @crew }
+  claim if result is some(revised) { revised.carries_on(self, now) }
+  claim if result is some(revised) {
+    pickups_on(revised.legs) == @pickups_begun(now) + tasks.flat_map(task => task.pickups())
+  }
 
   var legs = copy @legs[..@committed(now)]
   for task in tasks {

@@ -14,6 +14,18 @@ pub type Truck {
   timing: Timing,
   report_due: Time? = none,  // none while the dispatcher has noted all its news
 }
+  // Only a message changes its route.
+  claim every method except [receive, consider] { identical(@route, old @route) }
+
+// A route changes only by an award. That adds the award's pickup, keeps the legs that have begun
+// and the order of the other pickups, and delays the crew by no more than the award's price.
+pub spec fn is_fair_revision(before: Route, after: Route, now: Time, message: ToTruck) -> Bool {
+  identical(after, before)
+    or (message is :award(award)
+      and after.carries_on(before, now)
+      and after.adds(award.pickup, before)
+      and after.finish(now) <= before.finish(now) + award.price)
+}
 
 // Returns none if the truck's own pickups don't fit.
 pub fn Truck.of(roster: Frozen<Roster>, id: TruckId, timing: Timing) -> Truck? {
@@ -69,6 +81,7 @@ pub fn Truck.receive(edit self, now: Time, message: ToTruck) -> ToDispatcher? {
     @logbook,
   )
   claim if result is some(reply) { is_honest(reply, @logbook) }
+  claim is_fair_revision(old @route, @route, now, message)
 
   match message {
     :call(call) => if @logbook.is_broken { none } else { :bids(@bid(now, call)) }
