@@ -7,6 +7,7 @@ import ./ledger { Ledger }
 import ./logbook { Logbook }
 import ./protocol { Timing, ToDispatcher, ToTruck }
 import ./roster { PickupId, Roster, TruckId }
+import ./route { pickups_on }
 import ./truck { Truck }
 
 pub type Packet = to_truck(TruckId, ToTruck) | from_truck(TruckId, ToDispatcher)
@@ -72,6 +73,21 @@ pub proof fn the_list_does_not_lie(fleet: Fleet, pickup: PickupId, id: TruckId) 
   }
 }
 
+// The same two rules, of the routes that the crews drive.
+pub proof fn no_pickup_is_driven_to_twice(fleet: Fleet, pickup: PickupId) {
+  claim fleet.trucks.sum(truck => truck.visits(pickup)) <= 1
+}
+
+pub proof fn the_list_is_true_of_the_routes(fleet: Fleet, pickup: PickupId, id: TruckId) {
+  require pickup < fleet.dispatcher.ledger.statuses.size, id < fleet.trucks.size
+
+  spec status = fleet.dispatcher.ledger.statuses[pickup]
+  spec truck = fleet.trucks[id]
+  claim if status == :collected(id) { pickups_on(truck.route.legs[..truck.legs_done]).has(pickup) }
+  claim if status == :assigned(id) { truck.visits(pickup) == 1 or truck.logbook.is_broken }
+  claim if status.truck() != id { truck.visits(pickup) == 0 }
+}
+
 pub data Air { packets: Map<PacketId, Packet> = Map(), sent: Int = 0 }
 
 fn Air.send(edit self, take packet: Packet) {
@@ -86,6 +102,10 @@ pub fn Fleet.new(roster: Frozen<Roster>, timing: Timing) -> Fleet {
     result.dispatcher.ledger.statuses.size == roster.pickups.size
   }
 
+  claim if succeeds {
+    every truck in result.trucks { truck.legs_done == 0 }
+  }
+
   office = Dispatcher(roster, timing)
   var trucks = List<Truck>()
   for id in 0..roster.crews.size {
@@ -93,6 +113,11 @@ pub fn Fleet.new(roster: Frozen<Roster>, timing: Timing) -> Fleet {
   }
 
   Fleet { dispatcher: office, trucks }
+}
+
+// The one thing that's asked of a caller is that it doesn't turn the clock back past finished work.
+pub spec fn Fleet.is_not_ahead_of(self, now: Time) -> Bool {
+  every truck in @trucks { truck.is_not_ahead_of(now) }
 }
 
 pub fn Fleet.tick_truck(edit self, now: Time, id: TruckId) {
@@ -107,6 +132,8 @@ pub fn Fleet.break_down(edit self, now: Time, id: TruckId) { @trucks[id].break_d
 
 // Hands a copy of the packet to its node. The packet stays in the air until it's forgotten.
 pub fn Fleet.deliver(edit self, now: Time, packet: PacketId) {
+  proved require @is_not_ahead_of(now)
+
   match @air.packets[packet] {
     :to_truck(id, message) => if @trucks[id].receive(now, message) is some(reply) {
       @air.send(:from_truck(id, reply))

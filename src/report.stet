@@ -35,12 +35,14 @@ fn Outcome.name(self, truck: TruckId) -> Str { @roster.crews[truck].name }
 
 fn Outcome.route(self, id: TruckId) -> Text {
   truck = @fleet.trucks[id]
-  var rows = truck.route.legs[..truck.legs_done].map(leg => @leg_row(id, leg, "done"))
+  var rows = List<Row>()
+  for i, leg in truck.itinerary() {
+    rows.push(@leg_row(id, leg, if i < truck.legs_done { "done" } else { "planned" }))
+  }
+
   if truck.logbook.is_broken {
     breakdown = @breakdowns.first_where(event => event.truck == id) else panic("it broke down")
     rows.push([clock.format(breakdown.at), "", "", "broke down"])
-  } else {
-    rows.append(truck.route.legs[truck.legs_done..].map(leg => @leg_row(id, leg, "planned")))
   }
 
   crew = truck.route.crew

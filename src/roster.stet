@@ -35,6 +35,8 @@ pub fn Roster.own_pickups(self, truck: TruckId) -> List<PickupId> {
     result.has(id) == (id < @pickups.size and @pickups[id].truck == truck)
   }
 
+  claim every id: PickupId { result.count_of(id) <= 1 }
+
   var own = List<PickupId>()
   for id, pickup in @pickups {
     if pickup.truck == truck { own.push(id) }

@@ -104,6 +104,33 @@ pub spec fn Route.adds(self, pickup: PickupId, earlier: Route) -> Bool {
   }
 }
 
+// A pickup that's added now comes after the legs that have ended.
+pub proof fn only_the_rest_changes(
+  before: Route,
+  after: Route,
+  now: Time,
+  added: PickupId,
+  done: Size,
+) {
+  require after.carries_on(before, now), after.adds(added, before)
+  require done <= before.legs.size, done == 0 or before.legs[done - 1].end.time <= now
+
+  claim done <= after.legs.size and after.legs[..done] == before.legs[..done]
+  claim every pickup: PickupId {
+    pickups_on(after.legs[done..]).count_of(pickup)
+      == pickups_on(before.legs[done..]).count_of(pickup) + Int(pickup == added)
+  }
+
+  prove done <= before.committed(now)
+  prove done <= after.legs.size and after.legs[..done] == before.legs[..done]
+  prove pickups_on(before.legs) == pickups_on(before.legs[..done]) + pickups_on(before.legs[done..])
+  prove pickups_on(after.legs) == pickups_on(before.legs[..done]) + pickups_on(after.legs[done..])
+  prove every pickup: PickupId {
+    pickups_on(after.legs).count_of(pickup)
+      == pickups_on(before.legs).count_of(pickup) + Int(pickup == added)
+  }
+}
+
 // How many legs it's too late to change. A crew finishes the leg that it's on.
 fn Route.committed(self, now: Time) -> Size {
   claim result <= @legs.size

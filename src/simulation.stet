@@ -28,6 +28,8 @@ pub fn run<E>(scenario: Scenario, until: Time, listen: fn(Transmission) fails E)
   var nodes = Fleet(scenario.roster, scenario.timing)
   var channel = Radio(scenario.conditions, scenario.outages)
   for now in 0..=until {
+    invariant nodes.is_not_ahead_of(now)
+
     first_new = nodes.air.sent
     act(edit nodes, edit channel, now, scenario.breakdowns)
     for id in first_new..nodes.air.sent {
@@ -43,6 +45,10 @@ pub fn run<E>(scenario: Scenario, until: Time, listen: fn(Transmission) fails E)
 
 // Work comes first, so a street that's finished in the second of a breakdown counts as collected.
 fn act(edit nodes: Fleet, edit channel: Radio, now: Time, breakdowns: [Breakdown]) {
+  proved require nodes.is_not_ahead_of(now)
+
+  claim nodes.is_not_ahead_of(now)
+
   for truck in 0..nodes.trucks.size { nodes.tick_truck(now, truck) }
   for breakdown in breakdowns {
     if breakdown.at == now { nodes.break_down(now, breakdown.truck) }

@@ -5,7 +5,7 @@ import ./logbook { Logbook }
 import ./planner { Planner }
 import ./protocol { Award, Bids, Call, Report, Timing, ToDispatcher, ToTruck }
 import ./roster { PickupId, Roster, TruckId }
-import ./route { Route }
+import ./route { Leg, Route, pickups_on }
 
 pub type Truck {
   pub readonly route: Route,
@@ -14,6 +14,15 @@ pub type Truck {
   timing: Timing,
   report_due: Time? = none,  // none while the dispatcher has noted all its news
 }
+  // The legs that are done collected just what the logbook says, in that order.
+  claim @legs_done <= @route.legs.size
+  claim pickups_on(@route.legs[..@legs_done]) == @logbook.collected
+  // The other legs have each promised pickup once, and nothing else.
+  claim if not @logbook.is_broken {
+    every pickup: PickupId {
+      pickups_on(@route.legs[@legs_done..]).count_of(pickup) == Int(@logbook.promised.has(pickup))
+    }
+  }
   // Only a message changes its route.
   claim every method except [receive, consider] { identical(@route, old @route) }
 
@@ -36,6 +45,8 @@ pub fn Truck.of(roster: Frozen<Roster>, id: TruckId, timing: Timing) -> Truck? {
     }
   }
 
+  claim if result is some(truck) { truck.legs_done == 0 }
+
   Truck {
     route: try planner.first_route(roster, id),
     logbook: Logbook(roster.own_pickups(id)),
@@ -43,10 +54,32 @@ pub fn Truck.of(roster: Frozen<Roster>, id: TruckId, timing: Timing) -> Truck? {
   }
 }
 
+// The legs that the crew has driven and, unless it has broken down, those that it's going to.
+pub fn Truck.itinerary(self) -> [Leg] {
+  if @logbook.is_broken { @route.legs[..@legs_done] } else { @route.legs[..] }
+}
+
+// How many times a pickup is on the route that's printed for this crew.
+pub spec fn Truck.visits(self, pickup: PickupId) -> Int {
+  claim result == Int(@logbook.holds(pickup))
+
+  prove pickups_on(@route.legs)
+    == pickups_on(@route.legs[..@legs_done]) + pickups_on(@route.legs[@legs_done..])
+
+  pickups_on(@itinerary()).count_of(pickup)
+}
+
+// Whether its last finished leg had ended by this time. Planning for any earlier time would rewrite
+// work that's done.
+pub spec fn Truck.is_not_ahead_of(self, now: Time) -> Bool {
+  @legs_done == 0 or @route.legs[@legs_done - 1].end.time <= now
+}
+
 // Does the work that's due by now, and returns a report if it's time to send one.
 pub fn Truck.tick(edit self, now: Time) -> Report? {
   claim keeps_its_word(old @logbook, @logbook), decides_only(none, old @logbook, @logbook)
   claim if result is some(report) { is_honest_report(report, @logbook) }
+  claim if (old self).is_not_ahead_of(now) { @is_not_ahead_of(now) }
 
   while not @logbook.is_broken
       and @route.legs.get(@legs_done) is some(leg)
@@ -74,6 +107,8 @@ pub fn Truck.break_down(edit self, now: Time) {
 
 // Handles a message, and returns the reply.
 pub fn Truck.receive(edit self, now: Time, message: ToTruck) -> ToDispatcher? {
+  proved require @is_not_ahead_of(now)
+
   claim keeps_its_word(old @logbook, @logbook)
   claim decides_only(
     if message is :award(award) { some(award) } else { none },
@@ -102,6 +137,8 @@ fn Truck.bid(self, now: Time, call: Call) -> Bids {
 // Decides on an award, and returns whether the truck now holds its pickup. A declined award stays
 // declined even if it would fit later, since the pickup may have gone to another truck by then.
 fn Truck.consider(edit self, now: Time, award: Award) -> Bool {
+  proved require @is_not_ahead_of(now)
+
   // Whatever the truck has won since it bid, the award never costs it more than that bid.
   claim @route.finish(now) <= (old @route).finish(now) + award.price
   claim result or identical(@route, old @route)
@@ -113,6 +150,7 @@ fn Truck.consider(edit self, now: Time, award: Award) -> Bool {
     return false
   }
 
+  proof route.only_the_rest_changes(@route, revised, now, award.pickup, @legs_done)
   @route = revised
   @logbook.promise(award.pickup)
   true
@@ -120,6 +158,10 @@ fn Truck.consider(edit self, now: Time, award: Award) -> Bool {
 
 // The route with the award's pickup, if that still fits at the price that was bid.
 fn Truck.recheck(self, now: Time, award: Award) -> Route? {
+  claim if result is some(revised) {
+    revised.carries_on(@route, now) and revised.adds(award.pickup, @route)
+  }
+
   if @logbook.is_broken { return none }
   revised = try Planner(@route, now).route_with(award.pickup)
   if revised.finish(now) - @route.finish(now) > award.price { return none }
