@@ -13,10 +13,11 @@ import ./roster { PickupId, Roster, TruckId }
 pub type Dispatcher {
   pub readonly ledger: Ledger,
   pub readonly bidders: List<Bidder>,
-  roster: Frozen<Roster>,
+  pub readonly roster: Frozen<Roster>,
   auctions: List<List<TruckId>>,  // the trucks for each waste
   awards_made: Int = 0,
 }
+  claim every method { identical(@roster, old @roster) }
 
 data Offer { truck: TruckId, pickup: PickupId, price: Seconds }
 

@@ -30,6 +30,9 @@ pub type Fleet {
   claim every method {
     @dispatcher.ledger.statuses.size == (old @dispatcher).ledger.statuses.size
   }
+  // Each route is checked against its own truck's limits, and the roster that the day began with.
+  claim every method { identical(@dispatcher.roster, (old @dispatcher).roster) }
+  claim every id, truck in @trucks { truck.works_to(@dispatcher.roster, id) }
   // The dispatcher's list is true of every truck.
   claim every id, truck in @trucks { agrees(@dispatcher.ledger, id, truck.logbook) }
   // No packet in the air can make it false, whenever and however often it arrives.
@@ -100,6 +103,7 @@ pub data RouteDoesNotFit { truck: TruckId }
 pub fn Fleet.new(roster: Frozen<Roster>, timing: Timing) -> Fleet {
   claim if succeeds {
     result.dispatcher.ledger.statuses.size == roster.pickups.size
+      and identical(result.dispatcher.roster, roster)
   }
 
   claim if succeeds {

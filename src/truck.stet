@@ -45,13 +45,18 @@ pub fn Truck.of(roster: Frozen<Roster>, id: TruckId, timing: Timing) -> Truck? {
     }
   }
 
-  claim if result is some(truck) { truck.legs_done == 0 }
+  claim if result is some(truck) { truck.legs_done == 0 and truck.works_to(roster, id) }
 
   Truck {
     route: try planner.first_route(roster, id),
     logbook: Logbook(roster.own_pickups(id)),
     timing,
   }
+}
+
+// Whether its route is held to this roster's weights, dumps and map, and to that truck's limits.
+pub spec fn Truck.works_to(self, roster: Frozen<Roster>, id: TruckId) -> Bool {
+  identical(@route.roster, roster) and roster.crews.get(id) == @route.crew
 }
 
 // The legs that the crew has driven and, unless it has broken down, those that it's going to.
