@@ -25,4 +25,7 @@ pub fn expect_true_ledger(nodes: Fleet) {
       :unserved => expect holders.is_empty()
     }
   }
+
+  awaited = nodes.dispatcher.ledger.statuses.filter(status => status is :awaiting(_, _))
+  for id in 0..nodes.trucks.size { expect awaited.count(status => status.truck() == id) <= 1 }
 }

@@ -16,6 +16,8 @@ pub type Bidder {
   next_try: Time = 0,
   timing: Timing,
 }
+  // A truck can't win anything more until it has answered its award.
+  claim @award is none or @must_bid_again
 
 pub fn Bidder.new(timing: Timing) -> Bidder { Bidder { timing } }
 

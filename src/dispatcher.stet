@@ -18,6 +18,12 @@ pub type Dispatcher {
   awards_made: Int = 0,
 }
   claim every method { identical(@roster, old @roster) }
+  // A pickup that awaits confirmation is the one award that its truck has yet to answer.
+  claim every id, status in @ledger.statuses {
+    if status is :awaiting(truck, award) {
+      award.pickup == id and truck < @bidders.size and @bidders[truck].award == award
+    }
+  }
 
 data Offer { truck: TruckId, pickup: PickupId, price: Seconds }
 
@@ -78,8 +84,8 @@ pub fn Dispatcher.tick(edit self, now: Time) -> List<(TruckId, ToTruck)> {
     if @message_for(truck, now, pickups) is some(message) { messages.push((truck, message)) }
   }
 
-  for offer in @auctions.filter_map(trucks => @winning_offer(trucks, now, lots)) {
-    @award(now, offer)
+  for auction in 0..@auctions.size {
+    if @winning_offer(@auctions[auction], now, lots) is some(offer) { @award(now, offer) }
   }
 
   messages
@@ -106,6 +112,8 @@ fn Dispatcher.message_for(edit self, truck: TruckId, now: Time, pickups: [Pickup
 // The lowest fresh bid from these trucks that no awaited truck may match. A tie goes to the truck,
 // and then the pickup, that's first in the roster.
 fn Dispatcher.winning_offer(self, trucks: [TruckId], now: Time, lots: [List<PickupId>]) -> Offer? {
+  claim if result is some(offer) { @is_fresh(offer, now) }
+
   awaited = trucks.filter(truck => @bidders[truck].is_worth_waiting_for(now, lots[truck]))
   var best: Offer? = none
   for truck in trucks {
@@ -120,7 +128,13 @@ fn Dispatcher.winning_offer(self, trucks: [TruckId], now: Time, lots: [List<Pick
   best
 }
 
+spec fn Dispatcher.is_fresh(self, offer: Offer, now: Time) -> Bool {
+  offer.truck < @bidders.size and @bidders[offer.truck].price(now, offer.pickup) == offer.price
+}
+
 fn Dispatcher.award(edit self, now: Time, offer: Offer) {
+  proved require @is_fresh(offer, now)
+
   @awards_made += 1
   award = Award { number: @awards_made, pickup: offer.pickup, price: offer.price }
   @ledger.record_award(offer.truck, award)

@@ -54,6 +54,13 @@ test "while a winner is awaited, a pickup that another truck bid less for is sol
   expect office.ledger.statuses is [:awaiting(1, _), :awaiting(2, _)]
 }
 
+test "a truck that bids while its award is unanswered wins nothing more" {
+  var office = after_award()
+  _ = office.receive(2, bids(3, :price(1), :price(1)))
+  for now in 4..100 { _ = office.tick(now) }
+  expect office.ledger.statuses is [:awaiting(1, _), :awaiting(2, _)]
+}
+
 test "a declined pickup is auctioned again" {
   var office = after_award()
   _ = office.receive(2, :declined(won))

@@ -91,6 +91,16 @@ pub proof fn the_list_is_true_of_the_routes(fleet: Fleet, pickup: PickupId, id: 
   claim if status.truck() != id { truck.visits(pickup) == 0 }
 }
 
+// However long a truck is silent, only one pickup awaits its answer.
+pub proof fn silence_ties_up_one_pickup(fleet: Fleet, a: PickupId, b: PickupId) {
+  require a < b < fleet.dispatcher.ledger.statuses.size
+
+  spec statuses = fleet.dispatcher.ledger.statuses
+  claim not (statuses[a] is :awaiting(first, _)
+    and statuses[b] is :awaiting(second, _)
+    and first == second)
+}
+
 pub data Air { packets: Map<PacketId, Packet> = Map(), sent: Int = 0 }
 
 fn Air.send(edit self, take packet: Packet) {
