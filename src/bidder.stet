@@ -12,6 +12,7 @@ pub type Bidder {
   prices: Map<PickupId, Seconds> = Map(),
   must_bid_again: Bool = false,  // its prices are from before its last award
   priced_at: Time = 0,           // prices from any earlier call are out of date
+  after_calls: Time = 0,         // later than every call that it has been sent
   owing_since: Time? = none,     // when the dispatcher began to need an answer
   next_try: Time = 0,
   timing: Timing,
@@ -44,7 +45,7 @@ pub fn Bidder.hear_breakdown(edit self) { @is_broken = true }
 pub fn Bidder.set_award(edit self, now: Time, award: Award?) {
   @award = award
   @must_bid_again = true
-  @priced_at = now
+  @priced_at = max(now, @after_calls)
   @owing_since = none
 }
 
@@ -85,5 +86,6 @@ pub fn Bidder.take_turn(edit self, now: Time, pickups: [PickupId]) -> Bool {
   is_aging = not pickups.is_empty() and now - @priced_at > @timing.bid_life_seconds / 2
   if now < @next_try or not (is_owing or is_aging) { return false }
   @next_try = now + @timing.retry_seconds
+  if @award is none { @after_calls = max(@after_calls, now + 1) }
   true
 }

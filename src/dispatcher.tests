@@ -46,6 +46,19 @@ test "a winner bids again before the next sale, and its old bids don't count" {
   expect office.tick(8) == [(1, :award(Award { number: 2, pickup: 0, price: 300 }))]
 }
 
+test "a bid from before a win doesn't count, even if the win took no time" {
+  var office = after_call()
+  _ = office.receive(1, bids(0, :price(300), :price(400)))
+  _ = office.receive(2, bids(0, :price(200), :price(100)))
+  _ = office.tick(0)
+  _ = office.receive(2, :accepted(won))
+  _ = office.tick(0)
+
+  _ = office.receive(2, bids(0, :price(200), :price(100)))
+  _ = office.tick(0)
+  expect office.ledger.statuses == [:unserved, :assigned(2)]
+}
+
 test "while a winner is awaited, a pickup that another truck bid less for is sold" {
   var office = after_call()
   _ = office.receive(1, bids(0, :price(199), :price(400)))
