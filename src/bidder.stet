@@ -15,19 +15,52 @@ pub type Bidder {
   after_calls: Time = 0,         // later than every call that it has been sent
   owing_since: Time? = none,     // when the dispatcher began to need an answer
   next_try: Time = 0,
-  timing: Timing,
+  pub readonly timing: Timing,
+  source: ProofOnly<Bids?> = proof_only(none),  // the message that its prices came from
 }
   // A truck can't win anything more until it has answered its award.
   claim @award is none or @must_bid_again
+  claim every pickup, price in @prices { @source is some(bids) and bids.offers(pickup, price) }
+  claim if not @must_bid_again and @source is some(bids) { bids.asked_at == @priced_at }
+
+pub spec fn Bidder.may_have_been_called(self, time: Time) -> Bool { time < @after_calls }
+
+// The bids that it could win with now.
+pub spec fn Bidder.bids_in_force(self) -> Bids? {
+  if @must_bid_again { none } else { @source }
+}
+
+pub spec fn Bidder.has_fresh_bid(self, award: Award, now: Time) -> Bool {
+  @bids_in_force() is some(bids) and bids.backs(award, now, @timing)
+}
+
+// Whether these bids would replace the prices that it has.
+pub fn Bidder.is_current(self, bids: Bids) -> Bool {
+  @award is none and bids.asked_at >= @priced_at
+}
+
+// How the passing of time may change what the dispatcher has on a truck. No old bid comes back into
+// force, and a new award is at a price that was in force and hadn't outlived its life.
+pub spec fn Bidder.follows(self, earlier: Bidder, now: Time) -> Bool {
+  @after_calls >= earlier.after_calls
+    and (@award is not none
+      or @priced_at >= earlier.after_calls
+      or (earlier.award is none and @priced_at == earlier.priced_at))
+    and (@bids_in_force() is none or @bids_in_force() == earlier.bids_in_force())
+    and (@award is none
+      or @award == earlier.award
+      or (@award is some(award) and earlier.has_fresh_bid(award, now)))
+}
 
 pub fn Bidder.new(timing: Timing) -> Bidder { Bidder { timing } }
 
 pub fn Bidder.hear_bids(edit self, bids: Bids) {
-  is_current = @award is none and bids.asked_at >= @priced_at
+  is_current = @is_current(bids)
   if is_current {
     @prices.clear()
     @must_bid_again = false
     @priced_at = bids.asked_at
+    @source = proof_only(some(bids))
   }
 
   for (pickup, quote) in bids.quotes {

@@ -16,8 +16,11 @@ pub type Dispatcher {
   pub readonly roster: Frozen<Roster>,
   auctions: List<List<TruckId>>,  // the trucks for each waste
   awards_made: Int = 0,
+  pub readonly timing: ProofOnly<Timing>,
 }
-  claim every method { identical(@roster, old @roster) }
+  claim every method { identical(@roster, old @roster) and @timing == old @timing }
+  claim @bidders.size == @roster.crews.size
+  claim every heard in @bidders { heard.timing == @timing }
   // A pickup that awaits confirmation is the one award that its truck has yet to answer.
   claim every id, status in @ledger.statuses {
     if status is :awaiting(truck, award) {
@@ -36,6 +39,7 @@ pub fn Dispatcher.new(roster: Frozen<Roster>, timing: Timing) -> Dispatcher {
     bidders: List.filled(roster.crews.size, Bidder(timing)),
     roster,
     auctions: by_waste.values(),
+    timing: proof_only(timing),
   }
 }
 
@@ -46,7 +50,7 @@ pub fn Dispatcher.receive(edit self, truck: TruckId, message: ToDispatcher) -> T
     @ledger.statuses[id] == after_hearing(status, id, truck, message)
   }
 
-  claim result is not some(:award(_))
+  claim result is none or result is some(:noted(_))
 
   match message {
     :bids(bids) => @bidders[truck].hear_bids(bids)
@@ -69,12 +73,20 @@ pub fn Dispatcher.tick(edit self, now: Time) -> List<(TruckId, ToTruck)> {
   claim every id, status in (old @ledger).statuses {
     @ledger.statuses[id] == status
       or (status is :unserved
-        and @ledger.statuses[id] is :awaiting(_, award)
-        and award.pickup == id)
+        and @ledger.statuses[id] is :awaiting(truck, award)
+        and award.pickup == id
+        and (old @bidders)[truck].has_fresh_bid(award, now))
   }
 
   claim every sent in result {
     if sent.1 is :award(award) { @ledger.is_awaiting(sent.0, award) }
+  }
+
+  claim every truck, heard in @bidders { heard.follows((old @bidders)[truck], now) }
+  claim every sent in result {
+    if sent.1 is :call(call) {
+      call.asked_at == now and sent.0 < @bidders.size and @bidders[sent.0].may_have_been_called(now)
+    }
   }
 
   unserved = @ledger.unserved()

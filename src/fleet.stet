@@ -1,14 +1,15 @@
 // All the nodes, and the packets between them. Nothing here decides when a packet arrives: a caller
 // may deliver each at any time, any number of times, or never.
 import ./agreement { is_honest, is_live, is_true_of }
+import ./bidder { Bidder }
 import ./clock { Time }
 import ./dispatcher { Dispatcher }
 import ./ledger { Ledger }
 import ./logbook { Logbook }
-import ./protocol { Timing, ToDispatcher, ToTruck }
+import ./protocol { Award, Timing, ToDispatcher, ToTruck }
 import ./roster { PickupId, Roster, TruckId }
 import ./route { pickups_on }
-import ./truck { Truck }
+import ./truck { Truck, is_fair_revision }
 
 pub type Packet = to_truck(TruckId, ToTruck) | from_truck(TruckId, ToDispatcher)
 
@@ -33,10 +34,19 @@ pub type Fleet {
   // Each route is checked against its own truck's limits, and the roster that the day began with.
   claim every method { identical(@dispatcher.roster, (old @dispatcher).roster) }
   claim every id, truck in @trucks { truck.works_to(@dispatcher.roster, id) }
+  claim every method except [deliver] {
+    every id, truck in old @trucks { identical(@trucks[id].route, truck.route) }
+  }
   // The dispatcher's list is true of every truck.
   claim every id, truck in @trucks { agrees(@dispatcher.ledger, id, truck.logbook) }
   // No packet in the air can make it false, whenever and however often it arrives.
   claim every _, packet in @air.packets { is_harmless(packet, @dispatcher.ledger, @trucks) }
+  // A bid's life is the same all day.
+  claim every method { @dispatcher.timing == (old @dispatcher).timing }
+  // The dispatcher only goes by bids that the truck made on the route that it has now.
+  claim @trucks.size == @dispatcher.bidders.size
+  claim every id, truck in @trucks { knows_its_bids(@dispatcher.bidders[id], truck) }
+  claim every _, packet in @air.packets { cannot_mislead(packet, @dispatcher.bidders, @trucks) }
 
 spec fn agrees(list: Ledger, id: TruckId, log: Logbook) -> Bool {
   every pickup: PickupId {
@@ -50,6 +60,31 @@ spec fn is_harmless(packet: Packet, list: Ledger, trucks: [Truck]) -> Bool {
     :to_truck(id, :award(award)) =>
       list.is_awaiting(id, award) or id >= trucks.size or not is_live(award, trucks[id].logbook)
     :to_truck(_, _) => true
+  }
+}
+
+spec fn stands_by(truck: Truck, award: Award) -> Bool {
+  any bids in truck.standing_bids { bids.offers(award.pickup, award.price) }
+}
+
+spec fn knows_its_bids(heard: Bidder, truck: Truck) -> Bool {
+  (if heard.bids_in_force() is some(bids) { truck.standing_bids.has(bids) } else { true })
+    and (if heard.award is some(award) and is_live(award, truck.logbook) {
+      stands_by(truck, award)
+    } else {
+      true
+    })
+}
+
+spec fn cannot_mislead(packet: Packet, bidders: [Bidder], trucks: [Truck]) -> Bool {
+  match packet {
+    :to_truck(id, :call(call)) =>
+      id < bidders.size and bidders[id].may_have_been_called(call.asked_at)
+    :from_truck(id, :bids(bids)) => id < bidders.size
+      and id < trucks.size
+      and bidders[id].may_have_been_called(bids.asked_at)
+      and (not bidders[id].is_current(bids) or trucks[id].standing_bids.has(bids))
+    else => true
   }
 }
 
@@ -112,7 +147,8 @@ pub data RouteDoesNotFit { truck: TruckId }
 
 pub fn Fleet.new(roster: Frozen<Roster>, timing: Timing) -> Fleet {
   claim if succeeds {
-    result.dispatcher.ledger.statuses.size == roster.pickups.size
+    result.dispatcher.timing == timing
+      and result.dispatcher.ledger.statuses.size == roster.pickups.size
       and identical(result.dispatcher.roster, roster)
   }
 
@@ -139,6 +175,14 @@ pub fn Fleet.tick_truck(edit self, now: Time, id: TruckId) {
 }
 
 pub fn Fleet.tick_dispatcher(edit self, now: Time) {
+  // A pickup is only sold at a price that its winner bid for it, on the route that it still has, in
+  // answer to a call that's no older than a bid's life.
+  claim every pickup, status in @dispatcher.ledger.statuses {
+    if status is :awaiting(id, award) and (old @dispatcher).ledger.statuses[pickup] != status {
+      any bids in @trucks[id].standing_bids { bids.backs(award, now, @dispatcher.timing) }
+    }
+  }
+
   for (id, message) in @dispatcher.tick(now) { @air.send(:to_truck(id, message)) }
 }
 
@@ -147,6 +191,15 @@ pub fn Fleet.break_down(edit self, now: Time, id: TruckId) { @trucks[id].break_d
 // Hands a copy of the packet to its node. The packet stays in the air until it's forgotten.
 pub fn Fleet.deliver(edit self, now: Time, packet: PacketId) {
   proved require @is_not_ahead_of(now)
+
+  // A route only changes by an award to that truck, at a price that it bid on that same route.
+  claim every id, before in old @trucks {
+    identical(@trucks[id].route, before.route)
+      or ((old @air).packets.get(packet) is some(:to_truck(to, :award(award)))
+        and to == id
+        and stands_by(before, award)
+        and is_fair_revision(before.route, @trucks[id].route, now, :award(award)))
+  }
 
   match @air.packets[packet] {
     :to_truck(id, message) => if @trucks[id].receive(now, message) is some(reply) {

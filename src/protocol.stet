@@ -22,8 +22,17 @@ pub data Call { asked_at: Time, pickups: List<PickupId> }
 // Bids carry their call's time, so the dispatcher judges their age by its own clock alone.
 pub data Bids { asked_at: Time, quotes: List<(PickupId, Quote)> }
 
+pub spec fn Bids.offers(self, pickup: PickupId, price: Seconds) -> Bool {
+  @quotes.has((pickup, :price(price)))
+}
+
 // The number tells a new award of a pickup from a late copy of one that was declined.
 pub data Award { number: Int, pickup: PickupId, price: Seconds }
+
+// Whether these bids have the award's price for its pickup, and are young enough to win now.
+pub spec fn Bids.backs(self, award: Award, now: Time, timing: Timing) -> Bool {
+  @offers(award.pickup, award.price) and now - @asked_at <= timing.bid_life_seconds
+}
 
 // All that a truck has done today, so that any report makes up for the ones that were lost.
 pub data Report { collected: List<PickupId>, is_broken: Bool }

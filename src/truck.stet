@@ -1,5 +1,5 @@
 // The rules that a truck follows. It knows the roster, its own state and what it hears.
-import ./agreement { decides_only, is_honest, is_honest_report, keeps_its_word }
+import ./agreement { decides_only, is_honest, is_honest_report, is_live, keeps_its_word }
 import ./clock { Time }
 import ./logbook { Logbook }
 import ./planner { Planner }
@@ -13,6 +13,7 @@ pub type Truck {
   pub readonly legs_done: Size = 0,
   timing: Timing,
   report_due: Time? = none,  // none while the dispatcher has noted all its news
+  pub readonly standing_bids: ProofOnly<List<Bids>> = proof_only([]),  // since its route changed
 }
   // The legs that are done collected just what the logbook says, in that order.
   claim @legs_done <= @route.legs.size
@@ -24,7 +25,9 @@ pub type Truck {
     }
   }
   // Only a message changes its route.
-  claim every method except [receive, consider] { identical(@route, old @route) }
+  claim every method except [receive, consider] {
+    identical(@route, old @route) and @standing_bids == old @standing_bids
+  }
 
 // A route changes only by an award. That adds the award's pickup, keeps the legs that have begun
 // and the order of the other pickups, and delays the crew by no more than the award's price.
@@ -122,9 +125,27 @@ pub fn Truck.receive(edit self, now: Time, message: ToTruck) -> ToDispatcher? {
   )
   claim if result is some(reply) { is_honest(reply, @logbook) }
   claim is_fair_revision(old @route, @route, now, message)
+  claim identical(@route, old @route)
+    or (message is :award(award) and is_live(award, old @logbook) and @logbook.holds(award.pickup))
+
+  // Its standing bids are those that it has sent since its route last changed.
+  claim if result is some(:bids(bids)) {
+    message is :call(call)
+      and bids.asked_at == call.asked_at
+      and @standing_bids == old @standing_bids + [bids]
+  } else if identical(@route, old @route) {
+    @standing_bids == old @standing_bids
+  } else {
+    @standing_bids.size == 0
+  }
 
   match message {
-    :call(call) => if @logbook.is_broken { none } else { :bids(@bid(now, call)) }
+    :call(call) => {
+      if @logbook.is_broken { return none }
+      bids = @bid(now, call)
+      @standing_bids = proof_only(@standing_bids + [bids])
+      :bids(bids)
+    }
     :award(award) => if @consider(now, award) { :accepted(award) } else { :declined(award) }
     :noted(revision) => {
       if revision == @logbook.report().revision() { @report_due = none }
@@ -157,6 +178,7 @@ fn Truck.consider(edit self, now: Time, award: Award) -> Bool {
 
   proof route.only_the_rest_changes(@route, revised, now, award.pickup, @legs_done)
   @route = revised
+  @standing_bids = proof_only([])
   @logbook.promise(award.pickup)
   true
 }
