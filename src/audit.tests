@@ -3,7 +3,7 @@
 import ./fleet { Fleet }
 import ./route { Leg }
 
-fn visits(legs: [Leg], pickup: Int) -> Int {
+pub fn visits(legs: [Leg], pickup: Int) -> Int {
   legs.count(leg => leg.task is :collect(id, _) and id == pickup)
 }
 

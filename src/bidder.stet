@@ -61,6 +61,9 @@ pub fn Bidder.hear_bids(edit self, bids: Bids) {
     @must_bid_again = false
     @priced_at = bids.asked_at
     @source = proof_only(some(bids))
+
+    // Once the latest call is answered, the next isn't a retry, and so needn't wait.
+    if bids.asked_at >= @after_calls - 1 { @next_try = 0 }
   }
 
   for (pickup, quote) in bids.quotes {

@@ -30,17 +30,31 @@ pub fn run<E>(scenario: Scenario, until: Time, listen: fn(Transmission) fails E)
   for now in 0..=until {
     invariant nodes.is_not_ahead_of(now)
 
-    first_new = nodes.air.sent
-    act(edit nodes, edit channel, now, scenario.breakdowns)
-    for id in first_new..nodes.air.sent {
-      packet = nodes.air.packets[id]
-      arrivals = channel.transmit(now, id, packet.truck())
-      listen(Transmission { sent_at: now, packet, arrivals })
-      if arrivals.is_empty() { nodes.forget(id) }
-    }
+    run_second(edit nodes, edit channel, now, scenario.breakdowns, listen)
   }
 
   nodes
+}
+
+fn run_second<E>(
+  edit nodes: Fleet,
+  edit channel: Radio,
+  now: Time,
+  breakdowns: [Breakdown],
+  listen: fn(Transmission) fails E,
+) {
+  proved require nodes.is_not_ahead_of(now)
+
+  claim nodes.is_not_ahead_of(now)
+
+  first_new = nodes.air.sent
+  act(edit nodes, edit channel, now, breakdowns)
+  for id in first_new..nodes.air.sent {
+    packet = nodes.air.packets[id]
+    arrivals = channel.transmit(now, id, packet.truck())
+    listen(Transmission { sent_at: now, packet, arrivals })
+    if arrivals.is_empty() { nodes.forget(id) }
+  }
 }
 
 // Work comes first, so a street that's finished in the second of a breakdown counts as collected.

@@ -1,6 +1,6 @@
 import random
 import ./audit { expect_true_ledger }
-import ./planner { Planner }
+import ./judge { fair_price }
 import ./samples { crew_until, pickup_on, random_roster, straight_road }
 
 const clear = Conditions { loss_percent: 0, repeat_percent: 0, max_delay_seconds: 1 }
@@ -62,6 +62,32 @@ test "a radio that loses half of everything still gets each street collected, an
   expect nodes.air.packets.is_empty()
 }
 
+test "a street that's freed while a call is out doesn't wait for a retry" {
+  scenario = Scenario {
+    roster: straight_road(List.filled(3, crew_until(3000)), [pickup_on(0), pickup_on(1, truck: 1)]),
+    timing: Timing { retry_seconds: 3600, patience_seconds: 3600 },
+    breakdowns: [Breakdown { truck: 0, at: 0 }, Breakdown { truck: 1, at: 1 }],
+    conditions: clear,
+  }
+
+  expect quietly(scenario, 3000).dispatcher.ledger.statuses == [:collected(2), :collected(2)]
+}
+
+// Trucks 1 and 2 each have time for one pickup, and truck 2's bid expires while truck 1 wins.
+test "a bid that has expired is asked for again without waiting for a retry" {
+  scenario = Scenario {
+    roster: straight_road(
+      [crew_until(3000), crew_until(300), crew_until(300)],
+      [pickup_on(0), pickup_on(0)],
+    ),
+    timing: Timing { retry_seconds: 3600, bid_life_seconds: 4 },
+    breakdowns: [Breakdown { truck: 0, at: 0 }],
+    conditions: clear,
+  }
+
+  expect quietly(scenario, 3000).dispatcher.ledger.statuses == [:collected(1), :collected(2)]
+}
+
 // Two of four trucks break down, in a town where every truck's own route fits.
 fn random_scenario(edit rng: random.Rng, conditions: Conditions) -> Scenario {
   breakdowns = List.filled_by(2, truck => Breakdown { truck, at: rng.below(600) })
@@ -88,10 +114,91 @@ test "on a clear radio, a street is left only if no crew had room for it" (seed:
   after_auction = quietly(scenario, sold_by)
   left = after_auction.dispatcher.ledger.unserved()
   for truck in after_auction.trucks[2..] {
-    expect left.all(pickup => Planner(truck.route, sold_by).quote(pickup) is :refusal(_))
+    expect left.all(pickup => fair_price(truck.route, sold_by, pickup) is none)
   }
 
   for pickup, status in quietly(scenario, 2710).dispatcher.ledger.statuses {
     expect if left.has(pickup) { status is :unserved } else { status is :collected(_) }
   }
+}
+
+// The pickups that are on nobody's route, though a working crew could fit them in.
+fn overlooked(nodes: Fleet, now: Size) -> List<Int> {
+  List
+    .filled_by(nodes.dispatcher.roster.pickups.size, pickup => pickup)
+    .filter(
+      pickup => nodes.trucks.all(truck => audit.visits(truck.itinerary(), pickup) == 0)
+        and nodes.trucks.any(
+          truck => not truck.logbook.is_broken and fair_price(truck.route, now, pickup) is not none
+        )
+    )
+}
+
+// Counts the awards that trucks have decided on. A breakdown can change it too.
+fn decisions(nodes: Fleet) -> Int {
+  nodes.trucks.sum(
+    truck => truck.logbook.promised.size
+      + truck.logbook.collected.size
+      + truck.logbook.declined.size
+  )
+}
+
+// Runs a day, and checks that the auction never rests for `limit` seconds while a pickup is
+// overlooked. That's timed from the last breakdown, outage, or decision on an award.
+fn expect_no_stall(scenario: Scenario, limit: Int) {
+  var nodes = Fleet(scenario.roster, scenario.timing)
+  var channel = Radio(scenario.conditions, scenario.outages), resting_since = 0
+  for now in 0..=2700 + limit {
+    decided = decisions(nodes)
+    run_second(edit nodes, edit channel, now, scenario.breakdowns, _ => {})
+    if decisions(nodes) != decided
+        or scenario.breakdowns.any(breakdown => breakdown.at == now)
+        or scenario.outages.any(outage => outage.from <= now < outage.until) {
+      resting_since = now
+    }
+
+    if (now + 1 - resting_since) % limit == 0 {
+      expect overlooked(nodes, now) == []
+      expect_true_ledger(nodes)
+    }
+  }
+
+  expect nodes.dispatcher.ledger.statuses.all(status => status is :collected(_) | :unserved)
+}
+
+// Between two decisions there may be an answer or a report, a call that was already out, a call for
+// what that left out, a call to renew bids that have aged meanwhile, and the next award.
+fn longest_rest(scenario: Scenario, retries: Int) -> Int {
+  5 * (2 * scenario.conditions.max_delay_seconds + 1) + retries * scenario.timing.retry_seconds
+}
+
+// A day on a radio that's late and repeats itself. The second breakdown often comes while the first
+// one's streets are being sold, and the timers run from their shortest to longer than any shift.
+fn slow_day(edit rng: random.Rng) -> Scenario {
+  delay = rng.between(1, 12)
+  var scenario = random_scenario(edit rng, Conditions {
+    seed: rng.below(1_000_000),
+    loss_percent: 0,
+    repeat_percent: rng.below(101),
+    max_delay_seconds: delay,
+  })
+
+  if rng.chance(0.7) {
+    scenario.breakdowns[1].at = scenario.breakdowns[0].at + rng.below(10 * delay)
+  }
+
+  extras = [0, 9, 60, 3600]
+  scenario.timing = Timing {
+    retry_seconds: 1 + extras[rng.below(4)],
+    patience_seconds: 1 + extras[rng.below(4)],
+    bid_life_seconds: 2 * delay + extras[rng.below(4)],
+  }
+
+  scenario
+}
+
+test "on a slow radio that loses nothing, a street that fits waits for no timer" (seed: u32) {
+  var rng = random.new(seed)
+  scenario = slow_day(edit rng)
+  expect_no_stall(scenario, longest_rest(scenario, 0))
 }
