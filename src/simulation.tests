@@ -202,3 +202,24 @@ test "on a slow radio that loses nothing, a street that fits waits for no timer"
   scenario = slow_day(edit rng)
   expect_no_stall(scenario, longest_rest(scenario, 0))
 }
+
+// At 50% loss an exchange fails three times in four, so 80 failures running come once in 10^10.
+test "on a radio that loses up to half, a street that fits waits only for retries" (seed: u32) {
+  var rng = random.new(seed)
+  var scenario = slow_day(edit rng)
+  scenario.conditions.loss_percent = rng.between(1, 50)
+  scenario.timing.retry_seconds = rng.between(1, 3)
+  expect_no_stall(scenario, longest_rest(scenario, 80))
+}
+
+test "once outages end, a street that fits waits for one retry at most" (seed: u32) {
+  var rng = random.new(seed)
+  var scenario = slow_day(edit rng)
+  scenario.timing.retry_seconds = rng.between(1, 90)
+  for _ in 0..8 {
+    from = scenario.breakdowns[rng.below(2)].at + rng.below(120)
+    scenario.outages.push(Outage { truck: rng.below(4), from, until: from + rng.between(1, 200) })
+  }
+
+  expect_no_stall(scenario, longest_rest(scenario, 1))
+}
