@@ -3,6 +3,7 @@
 ## Open questions
 - **Should a street go to a second truck when the first never answers its award?** Today it doesn't, since the first may have accepted and only its answer was lost. The street stays "awaiting confirmation", even overnight. A truck has one unanswered award at most, so silence ties up one auctioned street.
 - **What if a truck's own route doesn't fit its shift or its capacity?** Today the scenario is refused. The excess could be auctioned instead.
+- **What if a bid can expire before it arrives?** Rule 5 would then forbid a sale that rule 6 demands. Today a scenario is refused if a bid's life is shorter than the radio's slowest round trip. It could be run with a warning instead.
 - **Can a street weigh more, or take longer, than expected?** Today it can't: the simulation uses the fleet's figures.
 
 ## Rules that must always hold
@@ -20,5 +21,6 @@
 - A broken truck is never repaired, its load stays on board, and its radio still works. The dispatcher learns of the breakdown only by that radio.
 - Equal bids go to the truck that's listed first, and then to the street that's listed first in the routes.
 - A truck that has refused a street isn't asked about it again, and no truck is asked to bid after its shift.
+- The dispatcher waits `retry_seconds` only to repeat itself. A truck that has answered its latest call is called again as soon as there's a reason.
 - An outage loses a message that's either sent or due during it.
 - A scenario is refused if it has an unknown field or name, repeats a name, lists a street twice for one waste, or has a truck whose waste no dump takes.

@@ -59,6 +59,8 @@ fn Names.position(self, name: Str) -> Size {
 
 pub fn parse(source: [u8]) -> Scenario {
   document = json.decode_strict<Document>(source) catch e { fail Invalid { message: "{e}" } }
+  check_bid_life(document.timing, document.radio)
+
   var breakdowns = List<Breakdown>(), outages = List<Outage>()
   for truck, entry in document.trucks {
     if entry.breaks_down_at is some(at) { breakdowns.push(Breakdown { truck, at: time_of(at) }) }
@@ -73,6 +75,16 @@ pub fn parse(source: [u8]) -> Scenario {
     breakdowns,
     conditions: document.radio,
     outages,
+  }
+}
+
+// If bids expired on their way, streets that fit would be left over on a radio that loses nothing.
+fn check_bid_life(timing: Timing, conditions: Conditions) {
+  round_trip = 2 * conditions.max_delay_seconds
+  if timing.bid_life_seconds < round_trip {
+    fail Invalid {
+      message: "bid_life_seconds must be at least {round_trip}, a round trip on the radio",
+    }
   }
 }
 

@@ -54,6 +54,14 @@ test "names have to be known, and used once" {
 expect complaint(`"kg": 50`, `"kg": 500`) == "accepted"
 expect complaint(`"kg": 50`, `"kg": 501`) == "Elm weighs more than Bo can carry"
 
+test "a bid has to last for a round trip on the radio" {
+  expect complaint(`"retry_seconds": 7`, `"bid_life_seconds": 10`) == "accepted"
+  expect complaint(`"retry_seconds": 7`, `"bid_life_seconds": 9`)
+    == "bid_life_seconds must be at least 10, a round trip on the radio"
+  expect complaint(`"loss_percent": 10`, `"max_delay_seconds": 301`)
+    == "bid_life_seconds must be at least 602, a round trip on the radio"
+}
+
 test "a bad field is named" {
   expect complaint("26:00", "02:00") == `"trucks[0].shift": must end after it begins`
   expect complaint("00:10", "0:10")
