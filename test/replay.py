@@ -48,7 +48,7 @@ class Town:
                 for end, length in self.exits[at]:
                     heapq.heappush(queue, (time + length, end))
 
-    def replay(self, truck, rows):
+    def replay(self, truck, rows, now):
         """Checks one truck's route, and yields the pickups that it collects."""
         at, time, load = truck["depot"], seconds(truck["shift"]["from"]), 0
         for row in rows:
@@ -70,26 +70,33 @@ class Town:
                 start, end, work, load = dump["at"], dump["at"], dump["unloading_seconds"], 0
             assert seconds(clock) >= time + self.drive(at, start) + work, row
             at, time = end, seconds(clock)
-            assert progress == "done" and printed_load == f"{load} kg", row
+            assert progress == ("done" if time <= now else "planned"), row
+            assert printed_load == f"{load} kg", row
             assert load <= truck["capacity_kg"] and time <= seconds(truck["shift"]["until"]), row
         assert at == truck["depot"] and load == 0, truck["name"]
 
 
-def check(scenario, *options):
+def run(scenario, *options):
+    """Returns the report's first line, the time that it gives, and the rows of each section."""
     output = subprocess.check_output(
         [os.environ["PROGRAM"], "-", *options], input=json.dumps(scenario), text=True
     )
     summary, *sections = output.split("\n\n")
-    *routes, ledger, left = [
+    return summary, seconds(summary.split()[1].rstrip(":")), [
         [re.split(r"  +", line.strip()) for line in section.splitlines()[1:] if line != "  none"]
         for section in sections
     ]
+
+
+def check(scenario, *options):
+    """Checks the report of a whole day, by whose end the dispatcher has heard everything."""
+    summary, now, (*routes, ledger, left) = run(scenario, *options)
     assert len(routes) == len(scenario["trucks"])
 
     town = Town(scenario)
     statuses = dict.fromkeys(town.pickups, "unserved")
     for truck, rows in zip(scenario["trucks"], routes):
-        for pickup in town.replay(truck, rows):
+        for pickup in town.replay(truck, rows, now):
             assert statuses[pickup] == "unserved", f"{pickup} was collected twice"
             statuses[pickup] = f"collected by {truck['name']}"
 
@@ -103,9 +110,68 @@ def check(scenario, *options):
     return unserved
 
 
+def is_broken(rows):
+    return rows[-1][-1] == "broke down"
+
+
+def check_list(ledger, drivers, done, broken):
+    """Checks the dispatcher's list against the routes, allowing for news that it hasn't heard."""
+    awaited = []
+    for street, waste, status in ledger:
+        driver = drivers.get((street, waste))
+        if status == "unserved":
+            assert driver is None, street
+            continue
+        kind, name = re.split(" by | to | confirmation from ", status, maxsplit=1)
+        if kind == "collected":
+            assert driver == name and (street, waste) in done, street
+        elif kind == "assigned":
+            assert driver == name or (driver is None and name in broken), street
+        else:
+            assert driver in (name, None) and name not in awaited, street
+            awaited.append(name)
+
+
+def check_unfolding(scenario, times, *options):
+    """Stops one day at each time, and checks each report by itself and against the one before."""
+    town, trucks = Town(scenario), scenario["trucks"]
+    orders = [[(stop["street"], truck["waste"]) for stop in truck["route"]] for truck in trucks]
+    begun = [[] for _ in trucks]
+    for until in times:
+        _, now, sections = run(scenario, "--until", until, *options)
+        drivers, done, broken = {}, set(), set()
+        for n, (truck, rows) in enumerate(zip(trucks, sections)):
+            order = list(town.replay(truck, rows, now))
+            for pickup in order:
+                assert pickup not in drivers, f"{pickup} is driven to twice"
+                drivers[pickup] = truck["name"]
+            past = [row for row in rows if row[1] == "done"]
+            done.update(order[:sum(row[3].startswith("collect ") for row in past)])
+
+            if is_broken(rows):
+                broken.add(truck["name"])
+                begun[n] = [row for row in begun[n] if row[0] <= rows[-1][0]]
+            else:
+                assert [pickup for pickup in order if pickup in orders[n]] == orders[n], until
+            legs = [[row[0], *row[2:]] for row in rows]
+            assert legs[:len(begun[n])] == begun[n], until
+
+            # Only a crew that has parked ever waits between legs.
+            is_under_way = past and seconds(past[-1][0]) < now and "park" not in past[-1][3]
+            orders[n], begun[n] = order, legs[:len(past) + bool(is_under_way)]
+
+        ledger = sections[len(trucks)]
+        assert [tuple(row[:2]) for row in ledger] == list(town.pickups)
+        check_list(ledger, drivers, done, broken)
+
+
 example = json.loads((pathlib.Path(__file__).parent / "../examples/town.json").read_text())
 for seed in range(30):
     check(example, "--seed", str(seed))
+
+morning = [f"{minute // 60:02}:{minute % 60:02}" for minute in range(6 * 60, 10 * 60, 4)]
+for seed, loss in enumerate([0, 30, 60, 90]):
+    check_unfolding(example, morning, "--seed", str(seed), "--loss", str(loss))
 
 # This city has 9,660 streets, and its 49 other trucks have time for all that the broken one left.
 assert check(grid.scenario(side=70, truck_count=50, breakdowns=1)) == []
