@@ -10,10 +10,10 @@ pub type Bidder {
   // A refusal never goes stale, since a truck only gains work and loses time.
   pub readonly refusals: Map<PickupId, Refusal> = Map(),
   prices: Map<PickupId, Seconds> = Map(),
-  must_bid_again: Bool = false,  // its prices are from before its last award
-  priced_at: Time = 0,           // prices from any earlier call are out of date
-  after_calls: Time = 0,         // later than every call that it has been sent
-  owing_since: Time? = none,     // when the dispatcher began to need an answer
+  must_bid_again: Bool = true,  // it hasn't bid yet, or not since its last award
+  priced_at: Time = 0,          // prices from any earlier call are out of date
+  after_calls: Time = 0,        // later than every call that it has been sent
+  owing_since: Time? = none,    // when the dispatcher began to need an answer
   next_try: Time = 0,
   pub readonly timing: Timing,
   source: ProofOnly<Bids?> = proof_only(none),  // the message that its prices came from
@@ -115,7 +115,9 @@ pub fn Bidder.take_turn(edit self, now: Time, pickups: [PickupId]) -> Bool {
       @next_try = now
     }
     // Only an answer restores the dispatcher's patience, so a silent truck is waited for once.
-    some(since) => if not is_owing and @priced_at >= since { @owing_since = none }
+    some(since) => if not is_owing and not @must_bid_again and @priced_at >= since {
+      @owing_since = none
+    }
   }
 
   // Bids are renewed halfway through their life, so that no sale has to wait for that.

@@ -67,6 +67,14 @@ test "while a winner is awaited, a pickup that another truck bid less for is sol
   expect office.ledger.statuses is [:awaiting(1, _), :awaiting(2, _)]
 }
 
+test "while a winner is awaited, a pickup that it refused is sold" {
+  var office = after_call()
+  _ = office.receive(1, bids(0, :price(300), :price(400)))
+  _ = office.receive(2, bids(0, :refusal(:too_heavy), :price(100)))
+  for now in 1..=2 { _ = office.tick(now) }
+  expect office.ledger.statuses is [:awaiting(1, _), :awaiting(2, _)]
+}
+
 test "a truck that bids while its award is unanswered wins nothing more" {
   var office = after_award()
   _ = office.receive(2, bids(3, :price(1), :price(1)))
@@ -100,6 +108,31 @@ test "a silent truck is asked again, and holds up the sale for a minute" {
   expect office.ledger.unserved() == [0, 1]
   _ = office.tick(60)
   expect office.ledger.unserved() == [1]
+}
+
+test "a silent truck holds up one sale, and not the next auction too" {
+  var office = after_call()
+  _ = office.receive(1, bids(0, :price(200), :price(100)))
+  _ = office.tick(60)
+  _ = office.receive(1, :accepted(won))
+
+  // Truck 1 wins the last pickup, and declines it after a second in which nothing is for sale.
+  for (number, now) in [(2, 61), (3, 64)] {
+    _ = office.tick(now)
+    _ = office.receive(1, :bids(Bids { asked_at: now, quotes: [(0, :price(50))] }))
+    _ = office.tick(now + 1)
+    award = Award { number, pickup: 0, price: 50 }
+    expect office.tick(now + 2) == [(1, :award(award))]
+    _ = office.receive(1, :declined(award))
+  }
+}
+
+test "only an answer to its latest call has a truck called again early" {
+  var office = after_call()
+  _ = office.tick(10)
+  asked_at = each(0, 10)
+  _ = office.receive(1, :bids(Bids { asked_at, quotes: [(0, :price(300))] }))
+  expect office.tick(12).has((1, call(12, [0, 1]))) == (asked_at == 10)
 }
 
 test "a bid wins nothing once it's over ten minutes old, and is asked for again" {

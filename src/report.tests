@@ -29,6 +29,17 @@ test "an unconfirmed award is shown with what really became of it" {
   expect text.contains("hasn't heard\n  block 3  refuse  {news}\n")
 }
 
+test "an award that came too late to fit is shown as declined, though the dispatcher can't know" {
+  expect report_with(crew_until(643), 7, 60)
+    .contains("hasn't heard\n  block 3  refuse  nobody has it, as Bo declined it\n")
+}
+
+test "a street is shown as dropped while the news of a breakdown is on its way" {
+  text = report_with(crew_until(3000), 8000, 1)
+  expect text.contains("list\n  block 3  refuse  assigned to Ada\n")
+  expect text.contains("hasn't heard\n  block 3  refuse  nobody has it, as Ada broke down\n")
+}
+
 test "a street that's left for tomorrow says why" {
   (bo, cut_at, reason) = each(
     (crew_until(300), 8000, "no time: Bo"),
