@@ -66,18 +66,23 @@ pub fn Dispatcher.receive(edit self, truck: TruckId, message: ToDispatcher) -> T
   none
 }
 
+// Whether the list differs from the earlier one only by sales of unserved pickups to fresh bids.
+pub spec fn Dispatcher.has_only_sold(self, earlier: Dispatcher, now: Time) -> Bool {
+  @ledger.statuses.size == earlier.ledger.statuses.size
+    and every id, status in earlier.ledger.statuses {
+      @ledger.statuses[id] == status
+        or (status is :unserved
+          and @ledger.statuses[id] is :awaiting(truck, award)
+          and award.pickup == id
+          and truck < earlier.bidders.size
+          and earlier.bidders[truck].has_fresh_bid(award, now))
+    }
+}
+
 // Makes the sales that are ready, and returns the messages that it's time to send.
 pub fn Dispatcher.tick(edit self, now: Time) -> List<(TruckId, ToTruck)> {
   // Time alone never takes a pickup from a truck, and an award is only sent while it's open.
-  claim @ledger.statuses.size == (old @ledger).statuses.size
-  claim every id, status in (old @ledger).statuses {
-    @ledger.statuses[id] == status
-      or (status is :unserved
-        and @ledger.statuses[id] is :awaiting(truck, award)
-        and award.pickup == id
-        and (old @bidders)[truck].has_fresh_bid(award, now))
-  }
-
+  claim @has_only_sold(old self, now)
   claim every sent in result {
     if sent.1 is :award(award) { @ledger.is_awaiting(sent.0, award) }
   }
@@ -97,6 +102,10 @@ pub fn Dispatcher.tick(edit self, now: Time) -> List<(TruckId, ToTruck)> {
   }
 
   for auction in 0..@auctions.size {
+    // The prover finds these by itself, but only in its longest search.
+    invariant every truck, heard in @bidders { heard.follows((old @bidders)[truck], now) }
+    invariant @has_only_sold(old self, now)
+
     if @winning_offer(@auctions[auction], now, lots) is some(offer) { @award(now, offer) }
   }
 

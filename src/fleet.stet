@@ -34,6 +34,7 @@ pub type Fleet {
   // Each route is checked against its own truck's limits, and the roster that the day began with.
   claim every method { identical(@dispatcher.roster, (old @dispatcher).roster) }
   claim every id, truck in @trucks { truck.works_to(@dispatcher.roster, id) }
+  // Only a packet changes a route.
   claim every method except [deliver] {
     every id, truck in old @trucks { identical(@trucks[id].route, truck.route) }
   }
@@ -63,10 +64,12 @@ spec fn is_harmless(packet: Packet, list: Ledger, trucks: [Truck]) -> Bool {
   }
 }
 
+// Whether the truck bid this price for this pickup, on the route that it has now.
 spec fn stands_by(truck: Truck, award: Award) -> Bool {
   any bids in truck.standing_bids { bids.offers(award.pickup, award.price) }
 }
 
+// The truck stands by the bids that could win, and by any award that it has yet to decide on.
 spec fn knows_its_bids(heard: Bidder, truck: Truck) -> Bool {
   (if heard.bids_in_force() is some(bids) { truck.standing_bids.has(bids) } else { true })
     and (if heard.award is some(award) and is_live(award, truck.logbook) {
@@ -76,6 +79,8 @@ spec fn knows_its_bids(heard: Bidder, truck: Truck) -> Bool {
     })
 }
 
+// Bids from before the truck's route changed are never taken for current ones, since they answer a
+// call from before that award was settled.
 spec fn cannot_mislead(packet: Packet, bidders: [Bidder], trucks: [Truck]) -> Bool {
   match packet {
     :to_truck(id, :call(call)) =>
