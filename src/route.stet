@@ -147,6 +147,9 @@ pub fn Route.next_free(self, now: Time) -> Position {
 
 // When the crew has no more to do, which is now if it has already parked.
 pub fn Route.finish(self, now: Time) -> Time {
+  claim now <= result and every leg in @legs { leg.end.time <= result }
+  claim result == max(now, @crew.shift_start) or any leg in @legs { leg.end.time == result }
+
   max(position_after(@crew, @legs, @legs.size).time, now)
 }
 
