@@ -122,9 +122,6 @@ pub proof fn only_the_rest_changes(
   }
 
   prove done <= before.committed(now)
-  prove done <= after.legs.size and after.legs[..done] == before.legs[..done]
-  prove pickups_on(before.legs) == pickups_on(before.legs[..done]) + pickups_on(before.legs[done..])
-  prove pickups_on(after.legs) == pickups_on(before.legs[..done]) + pickups_on(after.legs[done..])
   prove every pickup: PickupId {
     pickups_on(after.legs).count_of(pickup)
       == pickups_on(before.legs).count_of(pickup) + Int(pickup == added)

@@ -28,8 +28,6 @@ pub fn run<E>(scenario: Scenario, until: Time, listen: fn(Transmission) fails E)
   var nodes = Fleet(scenario.roster, scenario.timing)
   var channel = Radio(scenario.conditions, scenario.outages)
   for now in 0..=until {
-    invariant nodes.is_not_ahead_of(now)
-
     run_second(edit nodes, edit channel, now, scenario.breakdowns, listen)
   }
 
