@@ -1,8 +1,9 @@
 # Notes
 
 ## Open questions
-- **Should a street go to a second truck when the first never answers its award?** Today it doesn't, since the first may have accepted and only its answer was lost. The street stays "awaiting confirmation", even overnight. A truck has one unanswered award at most, so silence ties up one auctioned street.
+- **Should a street go to a second truck when the first never answers its award?** Today it doesn't, since the first may have accepted and only its answer was lost. The street stays "awaiting confirmation", even overnight. By rule 8, silence ties up only one auctioned street.
 - **What if a truck's own route doesn't fit its shift or its capacity?** Today the scenario is refused. The excess could be auctioned instead.
+- **Does rule 6 cover a street that stops fitting while the auction is running?** Today it can't: sales take time, in which crews move on and win other streets. The auction just never rests while a street still fits.
 - **What if a bid can expire before it arrives?** Rule 5 would then forbid a sale that rule 6 demands. Today a scenario is refused if a bid's life is shorter than the radio's slowest round trip. It could be run with a warning instead.
 - **Can a street weigh more, or take longer, than expected?** Today it can't: the simulation uses the fleet's figures.
 
@@ -13,6 +14,8 @@
 4. No crew takes the wrong kind of waste, carries more than its truck holds, or gets back to the depot late or loaded, counting its trips to the dump.
 5. No crew is held to a stale bid. It takes a street only if that still fits, and adds no more time than it bid.
 6. If the radio works, a street isn't left for tomorrow while a crew could fit it in.
+7. A revised route keeps the legs that are done or under way, and keeps the crew's other streets in their order.
+8. A truck has one unanswered award at most.
 
 ## Other rules
 - A crew finishes the leg that it's on, including the drive to it, before it changes course. One that's driving home reaches the depot first.
@@ -22,5 +25,6 @@
 - Equal bids go to the truck that's listed first, and then to the street that's listed first in the routes.
 - A truck that has refused a street isn't asked about it again, and no truck is asked to bid after its shift.
 - The dispatcher waits `retry_seconds` only to repeat itself. A truck that has answered its latest call is called again as soon as there's a reason.
+- The auction waits for a silent truck once, and not again until that truck has answered.
 - An outage loses a message that's either sent or due during it.
 - A scenario is refused if it has an unknown field or name, repeats a name, lists a street twice for one waste, or has a truck whose waste no dump takes.
