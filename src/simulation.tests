@@ -1,6 +1,7 @@
 import random
 import ./audit { expect_true_ledger }
 import ./judge { fair_price }
+import ./roster { Crew, Pickup }
 import ./samples { crew_until, pickup_on, random_roster, straight_road }
 
 const clear = Conditions { loss_percent: 0, repeat_percent: 0, max_delay_seconds: 1 }
@@ -222,4 +223,20 @@ test "once outages end, a street that fits waits for one retry at most" (seed: u
   }
 
   expect_no_stall(scenario, longest_rest(scenario, 1))
+}
+
+// Truck 1 wins the only pickup, and breaks down after the other bids for it have expired. Truck 2
+// is much nearer than truck 3.
+test "a street that's sold again goes to the lowest bid, and not to the first that's heard" {
+  crew = crew_until(9000)
+  scenario = Scenario {
+    roster: straight_road(
+      [crew, crew, Crew { ..crew, depot: 2 }, Crew { ..crew, depot: 6 }],
+      [Pickup { ..pickup_on(1), loading_seconds: 1800 }],
+    ),
+    breakdowns: [Breakdown { truck: 0, at: 0 }, Breakdown { truck: 1, at: 1200 }],
+    conditions: Conditions { ..clear, seed: each(0..10), max_delay_seconds: 5 },
+  }
+
+  expect quietly(scenario, 1300).dispatcher.ledger.statuses == [:assigned(2)]
 }
