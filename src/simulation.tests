@@ -1,5 +1,6 @@
 import random
 import ./audit { expect_true_ledger }
+import ./fairness { Observer }
 import ./judge { fair_price }
 import ./roster { Crew, Pickup }
 import ./samples { crew_until, pickup_on, random_roster, straight_road }
@@ -239,4 +240,35 @@ test "a street that's sold again goes to the lowest bid, and not to the first th
   }
 
   expect quietly(scenario, 1300).dispatcher.ledger.statuses == [:assigned(2)]
+}
+
+// Four of seven trucks break down, one after another. There are few pickups, so a truck often
+// leaves only those that it had won.
+fn day_of_resales(edit rng: random.Rng) -> Scenario {
+  slow = slow_day(edit rng)
+  breakdowns = List.filled_by(4, truck => Breakdown { truck, at: 150 * truck + rng.below(150) })
+  loop {
+    pickup_count = rng.between(1, 12)
+    day = random_roster(edit rng, 7, pickup_count)
+    _ = Fleet(day, Timing {}) catch fleet.RouteDoesNotFit(_) { continue }
+    return Scenario { ..slow, roster: day, breakdowns }
+  }
+}
+
+fn expect_fair_day(scenario: Scenario) {
+  var nodes = Fleet(scenario.roster, scenario.timing), observer = Observer()
+  var channel = Radio(scenario.conditions, scenario.outages)
+  for now in 0..=1500 {
+    run_second(edit nodes, edit channel, now, scenario.breakdowns, sent => observer.overhear(sent))
+    observer.expect_fair_sales(nodes, now)
+  }
+}
+
+test "a street isn't sold until every other working crew has refused it or bid no less" (
+  seed: u32,
+) {
+  var rng = random.new(seed)
+  var scenario = day_of_resales(edit rng)
+  scenario.timing.patience_seconds = 3600
+  expect_fair_day(scenario)
 }

@@ -1,0 +1,61 @@
+// Checks that no crew is passed over. It goes by the bids that it overhears on the radio, and not
+// by what the dispatcher remembers of them.
+import ./fleet { Fleet }
+import ./protocol { Award, Bids }
+import ./simulation { Transmission }
+
+data Overheard { truck: Int, bids: Bids, arrives_at: Int }
+
+pub type Observer {
+  overheard: List<Overheard> = [],
+  last_taken: Map<Int, Int> = Map(),  // the last second that ended with each pickup not for sale
+  awards_seen: Set<Award> = Set(),
+}
+
+pub fn Observer.new() -> Observer { Observer {} }
+
+pub fn Observer.overhear(edit self, sent: Transmission) {
+  :from_truck(truck, :bids(bids)) = sent.packet else return
+  arrives_at = sent.arrivals.min() else return
+  @overheard.push(Overheard { truck, bids, arrives_at })
+}
+
+// Judges the sales of the second that has just been run.
+pub fn Observer.expect_fair_sales(edit self, nodes: Fleet, now: Size) {
+  for pickup, status in nodes.dispatcher.ledger.statuses {
+    if status is :awaiting(winner, award) and not @awards_seen.has(award) {
+      @awards_seen.add(award)
+      expect @passed_over(nodes, now, award).all(truck => truck == winner)
+    }
+
+    if status is not :unserved { @last_taken[pickup] = now }
+  }
+}
+
+// The working crews that the dispatcher had no reason to think dearer than this award. A price is a
+// reason only if it was still within its life when the pickup came up for sale.
+fn Observer.passed_over(self, nodes: Fleet, now: Size, award: Award) -> List<Int> {
+  waste = nodes.dispatcher.roster.pickups[award.pickup].waste
+  var trucks = List<Int>()
+  for id, truck in nodes.trucks {
+    crew = truck.route.crew
+    if truck.logbook.is_broken or crew.waste != waste or now > crew.shift_end { continue }
+    oldest = @last_taken[award.pickup] - nodes.dispatcher.bidders[id].timing.bid_life_seconds
+    has_lost = @overheard.any(
+      heard => heard.truck == id and heard.arrives_at <= now and loses_to(heard.bids, award, oldest)
+    )
+
+    if not has_lost { trucks.push(id) }
+  }
+
+  trucks
+}
+
+fn loses_to(bids: Bids, award: Award, oldest: Int) -> Bool {
+  bids.quotes.any(
+    ((pickup, quote)) => pickup == award.pickup and match quote {
+      :price(price) => price >= award.price and bids.asked_at >= oldest
+      :refusal(_) => true
+    }
+  )
+}
