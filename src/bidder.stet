@@ -85,30 +85,47 @@ pub fn Bidder.set_award(edit self, now: Time, award: Award?) {
   @owing_since = none
 }
 
+fn Bidder.is_stale(self, now: Time) -> Bool {
+  @must_bid_again or now - @priced_at > @timing.bid_life_seconds
+}
+
 // The truck's price for a pickup, unless it's stale.
 pub fn Bidder.price(self, now: Time, pickup: PickupId) -> Seconds? {
-  if @must_bid_again or now - @priced_at > @timing.bid_life_seconds { return none }
+  if @is_stale(now) { return none }
   @prices.get(pickup)
 }
 
-// Whether the truck has yet to answer its award, or to bid on one of these pickups.
-fn Bidder.owes_answer(self, pickups: [PickupId]) -> Bool {
-  @award is not none or pickups.any(pickup => @must_bid_again or not @prices.has(pickup))
+// Whether the truck has yet to answer its award, or has no fresh bid on one of these pickups.
+fn Bidder.owes_answer(self, now: Time, pickups: [PickupId]) -> Bool {
+  @award is not none or pickups.any(pickup => @price(now, pickup) is none)
 }
 
 // Whether the truck owes an answer, and hasn't been silent for too long.
 pub fn Bidder.is_worth_waiting_for(self, now: Time, pickups: [PickupId]) -> Bool {
-  @owing_since is some(since) and now - since < @timing.patience_seconds and @owes_answer(pickups)
+  @owing_since is some(since)
+    and now - since < @timing.patience_seconds
+    and @owes_answer(now, pickups)
 }
 
-// Whether the truck's next bid may be as low as `price`, to judge by its last one.
-pub fn Bidder.may_match(self, pickup: PickupId, price: Seconds) -> Bool {
-  if @prices.get(pickup) is some(last) { last <= price } else { not @refusals.has(pickup) }
+// Whether the truck's next bid may win against `price`, to judge by its last one. Only a winner
+// holds up a tie, or trucks with equal bids could wait for each other as those expired in turn.
+pub fn Bidder.may_beat(self, pickup: PickupId, price: Seconds) -> Bool {
+  last = @prices.get(pickup) else return not @refusals.has(pickup)
+  last < price or (last == price and @must_bid_again)
+}
+
+// A stale price is a guide to the truck's next bid only while its pickup stays on sale. One that
+// comes back may do so hours later, with the truck somewhere else.
+fn Bidder.forget_stale_prices(edit self, now: Time, pickups: [PickupId]) {
+  if @prices.is_empty() or not @is_stale(now) { return }
+  on_sale = Set.of(pickups)
+  @prices.retain((pickup, _) => on_sale.has(pickup))
 }
 
 // Returns whether to radio the truck now, given the pickups that it could bid on.
 pub fn Bidder.take_turn(edit self, now: Time, pickups: [PickupId]) -> Bool {
-  is_owing = @owes_answer(pickups)
+  @forget_stale_prices(now, pickups)
+  is_owing = @owes_answer(now, pickups)
   match @owing_since {
     none => if is_owing {
       @owing_since = now

@@ -130,7 +130,7 @@ fn Dispatcher.message_for(edit self, truck: TruckId, now: Time, pickups: [Pickup
   if heard.award is some(award) { :award(award) } else { :call(Call { asked_at: now, pickups }) }
 }
 
-// The lowest fresh bid from these trucks that no awaited truck may match. A tie goes to the truck,
+// The lowest fresh bid from these trucks that no awaited truck may beat. A tie goes to the truck,
 // and then the pickup, that's first in the roster.
 fn Dispatcher.winning_offer(self, trucks: [TruckId], now: Time, lots: [List<PickupId>]) -> Offer? {
   claim if result is some(offer) { @is_fresh(offer, now) }
@@ -141,7 +141,7 @@ fn Dispatcher.winning_offer(self, trucks: [TruckId], now: Time, lots: [List<Pick
     for pickup in lots[truck] {
       price = @bidders[truck].price(now, pickup) else continue
       if best is some(offer) and offer.price <= price { continue }
-      if awaited.any(rival => @bidders[rival].may_match(pickup, price)) { continue }
+      if awaited.any(rival => @bidders[rival].may_beat(pickup, price)) { continue }
       best = Offer { truck, pickup, price }
     }
   }

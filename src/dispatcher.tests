@@ -143,6 +143,19 @@ test "a bid wins nothing once it's over ten minutes old, and is asked for again"
   expect office.ledger.unserved().size == if now == 600 { 1 } else { 2 }
 }
 
+test "a bid that expires during the auction holds up a dearer one for a minute, but not a tie" {
+  var office = after_call()
+  expired = each(299, 300)
+  _ = office.receive(1, bids(0, :price(expired), :refusal(:no_time)))
+  for now in [1, 601] { _ = office.tick(now) }
+
+  _ = office.receive(2, bids(601, :price(300), :refusal(:no_time)))
+  _ = office.tick(660)
+  expect office.ledger.unserved().has(0) == (expired < 300)
+  _ = office.tick(661)
+  expect office.ledger.statuses[0].truck() == 2
+}
+
 test "a tie goes to the first truck and the first pickup" {
   var office = after_call()
   for truck in [2, 1] { _ = office.receive(truck, bids(0, :price(50), :price(50))) }
