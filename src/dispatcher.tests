@@ -127,6 +127,26 @@ test "a silent truck holds up one sale, and not the next auction too" {
   }
 }
 
+test "a truck that missed one call as an auction ended is still waited for in the next" {
+  var office = after_call()
+  _ = office.receive(1, bids(0, :price(100), :price(400)))
+  _ = office.receive(2, bids(0, :price(300), :price(350)))
+  _ = office.tick(1)
+  _ = office.receive(1, :accepted(Award { number: 1, pickup: 0, price: 100 }))
+
+  // This call is lost, and isn't repeated, since the last pickup is sold without it.
+  expect office.tick(2) == [(1, call(2, [1]))]
+  _ = office.tick(3)
+  _ = office.receive(2, :declined(Award { number: 2, pickup: 1, price: 350 }))
+
+  _ = office.tick(200)
+  _ = office.receive(2, :bids(Bids { asked_at: 200, quotes: [(1, :price(900))] }))
+  _ = office.tick(259)
+  expect office.ledger.unserved() == [1]
+  _ = office.tick(260)
+  expect office.ledger.unserved().is_empty()
+}
+
 test "only an answer to its latest call has a truck called again early" {
   var office = after_call()
   _ = office.tick(10)
