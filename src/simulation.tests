@@ -272,3 +272,19 @@ test "a street isn't sold until every other working crew has refused it or bid n
   scenario.timing.patience_seconds = 3600
   expect_fair_day(scenario)
 }
+
+// Each radio is out for ten seconds at a time, and then works long enough to catch up.
+test "a crew isn't passed over if it's never out of reach for long" (seed: u32) {
+  var rng = random.new(seed)
+  var scenario = day_of_resales(edit rng)
+  scenario.conditions.max_delay_seconds = min(scenario.conditions.max_delay_seconds, 2)
+  scenario.timing.retry_seconds = rng.between(1, 10)
+  scenario.timing.patience_seconds = 60
+  for truck in 0..7 {
+    for from in rng.below(40)..1500 by 40 {
+      scenario.outages.push(Outage { truck, from, until: from + 10 })
+    }
+  }
+
+  expect_fair_day(scenario)
+}
