@@ -25,6 +25,6 @@
 - Equal bids go to the truck that's listed first, and then to the street that's listed first in the routes.
 - A truck that has refused a street isn't asked about it again, and no truck is asked to bid after its shift.
 - The dispatcher waits `retry_seconds` only to repeat itself. A truck that has answered its latest call is called again as soon as there's a reason.
-- The auction waits for a silent truck once, and not again until that truck has answered.
+- Once a truck has been silent for `patience_seconds`, the auction doesn't wait for it again until it has answered a call or an award. A shorter silence isn't held against it.
 - An outage loses a message that's either sent or due during it.
 - A scenario is refused if it has an unknown field or name, repeats a name, lists a street twice for one waste, or has a truck whose waste no dump takes.

@@ -100,11 +100,14 @@ fn Bidder.owes_answer(self, now: Time, pickups: [PickupId]) -> Bool {
   @award is not none or pickups.any(pickup => @price(now, pickup) is none)
 }
 
+// Whether the dispatcher has begun to wait for the truck, and hasn't given up.
+fn Bidder.is_within_patience(self, now: Time) -> Bool {
+  @owing_since is some(since) and now - since < @timing.patience_seconds
+}
+
 // Whether the truck owes an answer, and hasn't been silent for too long.
 pub fn Bidder.is_worth_waiting_for(self, now: Time, pickups: [PickupId]) -> Bool {
-  @owing_since is some(since)
-    and now - since < @timing.patience_seconds
-    and @owes_answer(now, pickups)
+  @is_within_patience(now) and @owes_answer(now, pickups)
 }
 
 // Whether the truck's next bid may win against `price`, to judge by its last one. Only a winner
@@ -131,9 +134,10 @@ pub fn Bidder.take_turn(edit self, now: Time, pickups: [PickupId]) -> Bool {
       @owing_since = now
       @next_try = now
     }
-    // Only an answer restores the dispatcher's patience, so a silent truck is waited for once.
-    some(since) => if not is_owing and not @must_bid_again and @priced_at >= since {
-      @owing_since = none
+    // Only an answer restores patience that has run out, so a silent truck is waited for once.
+    some(since) => {
+      has_answered = not @must_bid_again and @priced_at >= since
+      if not is_owing and (has_answered or @is_within_patience(now)) { @owing_since = none }
     }
   }
 
