@@ -8,7 +8,7 @@ data Overheard { truck: Int, bids: Bids, arrives_at: Int }
 
 pub type Observer {
   overheard: List<Overheard> = [],
-  last_taken: Map<Int, Int> = Map(),  // the last second that ended with each pickup not for sale
+  last_taken: Map<Int, Int> = Map(),  // the last second in which each pickup wasn't on sale
   awards_seen: Set<Award> = Set(),
 }
 
@@ -26,9 +26,9 @@ pub fn Observer.expect_fair_sales(edit self, nodes: Fleet, now: Size) {
     if status is :awaiting(winner, award) and not @awards_seen.has(award) {
       @awards_seen.add(award)
       expect @passed_over(nodes, now, award).all(truck => truck == winner)
+    } else if status is not :unserved {
+      @last_taken[pickup] = now
     }
-
-    if status is not :unserved { @last_taken[pickup] = now }
   }
 }
 
