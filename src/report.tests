@@ -50,3 +50,9 @@ test "a street that's left for tomorrow says why" {
 
   expect report_with(bo, cut_at, 6600).ends_with("Left for tomorrow\n  block 3  refuse  {reason}\n")
 }
+
+test "a street that nobody collected is left for tomorrow, though its award was never answered" {
+  expect report_with(crew_until(3000), 6, 6600).ends_with(
+    "Left for tomorrow\n  block 3  refuse  nobody has it, as the award hasn't reached Bo\n"
+  )
+}
