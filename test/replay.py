@@ -8,6 +8,7 @@ import heapq
 import json
 import os
 import pathlib
+import random
 import re
 import subprocess
 
@@ -16,6 +17,10 @@ import grid
 
 def seconds(clock):
     return sum(int(part) * unit for part, unit in zip(clock.split(":"), (3600, 60, 1)))
+
+
+def clock_at(minute):
+    return f"{minute // 60:02}:{minute % 60:02}"
 
 
 def passes(street):
@@ -110,6 +115,29 @@ def check(scenario, *options):
     return unserved
 
 
+def check_left(scenario, *options):
+    """Checks that what's left for tomorrow is what no route collects, whatever was heard."""
+    _, now, sections = run(scenario, *options)
+    town = Town(scenario)
+    collected = {
+        pickup
+        for truck, rows in zip(scenario["trucks"], sections)
+        for pickup in town.replay(truck, rows, now)
+    }
+    left = [tuple(row[:2]) for row in sections[-1]]
+    assert left == [pickup for pickup in town.pickups if pickup not in collected], options
+
+
+def with_dead_radios(scenario, rng):
+    """The scenario with two radios that fail for good, at or soon after a breakdown."""
+    trucks = [dict(truck) for truck in scenario["trucks"]]
+    breakdowns = [seconds(truck["breaks_down_at"]) for truck in trucks if "breaks_down_at" in truck]
+    for truck in rng.sample(trucks, 2):
+        minute = rng.choice(breakdowns) // 60 + rng.randrange(4)
+        truck["radio_outages"] = [{"from": clock_at(minute), "until": "47:59"}]
+    return {**scenario, "trucks": trucks}
+
+
 def is_broken(rows):
     return rows[-1][-1] == "broke down"
 
@@ -169,7 +197,12 @@ example = json.loads((pathlib.Path(__file__).parent / "../examples/town.json").r
 for seed in range(30):
     check(example, "--seed", str(seed))
 
-morning = [f"{minute // 60:02}:{minute % 60:02}" for minute in range(6 * 60, 10 * 60, 4)]
+for seed in range(40):
+    loss = [0, 30, 90, 100][seed % 4]
+    patchy = with_dead_radios(example, random.Random(seed))
+    check_left(patchy, "--seed", str(seed), "--loss", str(loss))
+
+morning = [clock_at(minute) for minute in range(6 * 60, 10 * 60, 4)]
 for seed, loss in enumerate([0, 30, 60, 90]):
     check_unfolding(example, morning, "--seed", str(seed), "--loss", str(loss))
 
