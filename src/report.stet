@@ -16,7 +16,8 @@ pub fn describe(scenario: Scenario, fleet: Fleet, now: Time) -> Text {
   outcome = Outcome { roster: scenario.roster, breakdowns: scenario.breakdowns, fleet, now }
   var text = summary(fleet.dispatcher.ledger.statuses, now)
   for truck in 0..fleet.trucks.size { text += outcome.route(truck) }
-  text + outcome.streets() + outcome.unheard() + outcome.unserved(now >= scenario.closing_time())
+  text += outcome.streets() + outcome.unheard()
+  text + if now < scenario.closing_time() { outcome.unserved() } else { outcome.left_over() }
 }
 
 fn summary(statuses: [Status], now: Time) -> Text {
@@ -105,10 +106,21 @@ fn Outcome.news_about(self, id: PickupId, status: Status) -> Text? {
   "nobody has it, as the award hasn't reached {@name(truck)}"
 }
 
-fn Outcome.unserved(self, is_day_over: Bool) -> Text {
+fn Outcome.unserved(self) -> Text {
   rows =
     @pickup_rows((id, status) => if status is :unserved { some(@why_unserved(id)) } else { none })
-  section(if is_day_over { "Left for tomorrow" } else { "Unserved so far" }, rows)
+  section("Unserved so far", rows)
+}
+
+// Every pickup that wasn't collected, even if the dispatcher still counts on a truck for it.
+fn Outcome.left_over(self) -> Text {
+  rows = @pickup_rows((id, status) => {
+    truck = status.truck() else return some(@why_unserved(id))
+    if @fleet.trucks[truck].logbook.collected.has(id) { return none }
+    some(@news_about(id, status) else panic("a working truck ends its route within its shift"))
+  })
+
+  section("Left for tomorrow", rows)
 }
 
 // What the working trucks for its waste have said about a pickup.
