@@ -87,6 +87,7 @@ pub spec fn Truck.is_not_ahead_of(self, now: Time) -> Bool {
 pub fn Truck.tick(edit self, now: Time) -> Report? {
   claim keeps_its_word(old @logbook, @logbook), decides_only(none, old @logbook, @logbook)
   claim if result is some(report) { is_honest_report(report, @logbook) }
+  claim if (old @logbook).is_broken { @legs_done == old @legs_done }
   claim if (old self).is_not_ahead_of(now) { @is_not_ahead_of(now) }
 
   while not @logbook.is_broken
@@ -108,6 +109,7 @@ pub fn Truck.tick(edit self, now: Time) -> Report? {
 // The truck stops for the rest of the day, but its radio still works.
 pub fn Truck.break_down(edit self, now: Time) {
   claim keeps_its_word(old @logbook, @logbook), decides_only(none, old @logbook, @logbook)
+  claim @logbook.is_broken and @legs_done == old @legs_done
 
   @logbook.break_down()
   @report_due = now
