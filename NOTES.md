@@ -1,9 +1,12 @@
 # Notes
 
 ## Open questions
-- **Should a street go to a second truck when the first never answers its award?** Today it doesn't, since the first may have accepted and only its answer was lost. The street stays "awaiting confirmation", even overnight. By rule 8, silence ties up only one auctioned street.
+- **Should a street go to a second truck when the first never answers its award?** Today it doesn't, since the first may have accepted and only its answer was lost. The street stays "awaiting confirmation", even overnight, and is left for tomorrow if the award never arrived. By rule 8, silence ties up only one auctioned street.
 - **What if a truck's own route doesn't fit its shift or its capacity?** Today the scenario is refused. The excess could be auctioned instead.
-- **Does rule 6 cover a street that stops fitting while the auction is running?** Today it can't: sales take time, in which crews move on and win other streets. The auction just never rests while a street still fits.
+- **Does rule 6 cover a street that stops fitting while the auction is running?** Today it can't: sales take time, in which crews move on and win other streets. The auction just never rests while a street still fits. On a slow radio, a crew that's driving away from a street can decline it again and again, as its price rises each time, until it no longer fits. Taking it anyway would break rule 5.
+- **Should streets be sold so that the most get collected?** Today the cheapest goes first. It can fill up the only crew that had time for a longer street, which is then left, though another crew could have taken the cheap one.
+- **Should every sale wait for the last winner's new bid?** Today only the streets that it was lowest on do. The street next to the one that it won can go to a dearer crew. Waiting would make auctions longer.
+- **Should a report restore the dispatcher's patience?** Today only a bid or an answer to an award does. A truck that was silent through one auction can lose the next to a dearer crew that answers sooner, even if it has been reporting in between.
 - **What if a bid can expire before it arrives?** Rule 5 would then forbid a sale that rule 6 demands. Today a scenario is refused if a bid's life is shorter than the radio's slowest round trip. It could be run with a warning instead.
 - **Can a street weigh more, or take longer, than expected?** Today it can't: the simulation uses the fleet's figures.
 
@@ -21,6 +24,7 @@
 - A crew finishes the leg that it's on, including the drive to it, before it changes course. One that's driving home reaches the depot first.
 - A crew bids before its shift begins, and after it has parked. It goes out again if there's time.
 - A street that's part done at a breakdown is auctioned whole. One that's finished in that very second counts as collected.
+- A breakdown before a shift frees the whole route. So one at 1 a.m. on a night shift has to be written `25:00`.
 - A broken truck is never repaired, its load stays on board, and its radio still works. The dispatcher learns of the breakdown only by that radio.
 - Equal bids go to the truck that's listed first, and then to the street that's listed first in the routes.
 - A truck that has refused a street isn't asked about it again, and no truck is asked to bid after its shift.
