@@ -3,6 +3,7 @@ import server/scenarios { CommandResult, run_command }
 
 const village: Str = embed "../examples/village.json"
 const village_report: Str = embed "../examples/village.out"
+const days = embed "../test/days/"
 
 fn with_tool(scene: fn()) {
   scenarios.run(main, autostart: false, files: [("village", village)], scene)
@@ -63,4 +64,27 @@ test "--trace shows a lost acceptance being made good, and then the same report"
     expect run_command("village --trace --seed 1").stdout == output
     expect run_command("village --trace --seed 2").stdout != output
   })
+}
+
+fn day_file(name: Str) -> Text {
+  (_, contents) = days.first_where(file => file.0 == name) else panic("it's in test/days")
+  contents.utf8_lossy()
+}
+
+fn expect_day(name: Str, arguments: Str = "-") {
+  expect run_command(arguments, input: day_file("{name}.json"))
+    == CommandResult { stdout: day_file("{name}.out") }
+}
+
+test "a crew that was silent through one breakdown is waited for at the next" with scenarios {
+  name = each("two_outages", "no_report_between")
+  with_tool(() => expect_day(name))
+}
+
+test "a dead radio doesn't hold up a second breakdown's street for long" with scenarios {
+  with_tool(() => expect_day("dead_radio", "- --until 07:08"))
+}
+
+test "a silent crew that has since reported is waited for after a decline" with scenarios {
+  with_tool(() => expect_day("late_decline"))
 }
