@@ -1,0 +1,160 @@
+// Checks how long the dispatcher waits for silent trucks, by a stopwatch of its own. Stand-ins play
+// the trucks, so that one can bid any price, or go on reporting while it answers nothing.
+import random
+import ./dispatcher { Dispatcher }
+import ./planner { Quote }
+import ./protocol { Bids, Report, Timing, ToDispatcher, ToTruck }
+import ./samples { crew_until, pickup_on, straight_road }
+
+const truck_count = 6
+const pickup_count = 5
+const day_seconds = 300
+const trucks = List.filled_by(truck_count, truck => Size(truck))
+
+data Stopwatch {
+  waited: Int = 0,                // seconds of owing an answer, since its patience was restored
+  bid_at: Map<Int, Int> = Map(),  // the latest call in which it priced each pickup
+}
+
+data Day {
+  office: Dispatcher,
+  timing: Timing,
+  now: Size = 0,
+  watches: List<Stopwatch> = List.filled(truck_count, Stopwatch {}),
+  last_taken: List<Int> = List.filled(pickup_count, 0),  // when each pickup last wasn't on sale
+}
+
+// The pickups on sale that the truck may bid on.
+fn Day.wanted(self, truck: Size) -> List<Size> {
+  crew = @office.roster.crews[truck]
+  heard = @office.bidders[truck]
+  if heard.is_broken or @now > crew.shift_end { return [] }
+  @office.ledger.unserved().filter(
+    pickup => @office.roster.pickups[pickup].waste == crew.waste and not heard.refusals.has(pickup)
+  )
+}
+
+fn Day.owes_answer(self, truck: Size) -> Bool {
+  @office.ledger.statuses.any(status => status is :awaiting(winner, _) and winner == truck)
+    or @wanted(truck).any(pickup => @office.bidders[truck].price(@now, pickup) is none)
+}
+
+fn Day.deliver(edit self, sender: Size, message: ToDispatcher) {
+  on_sale = @office.ledger.unserved()
+  _ = @office.receive(sender, message)
+  match message {
+    :bids(bids) => for (pickup, _) in bids.quotes {
+      @watches[sender].bid_at[pickup] = bids.asked_at
+    }
+    :accepted(_) | :declined(_) => @watches[sender].waited = 0
+    :report(_) => {
+      if not @owes_answer(sender) { @watches[sender].waited = 0 }
+      for truck in trucks {
+        if @wanted(truck).any(pickup => not on_sale.has(pickup)) { @watches[truck].waited = 0 }
+      }
+    }
+  }
+}
+
+// The trucks that haven't bid on the pickup, and haven't had the dispatcher's full patience. A bid
+// counts only if it was still within its life when the pickup came up for sale.
+fn Day.passed_over(self, pickup: Size) -> List<Size> {
+  oldest = @last_taken[pickup] - @timing.bid_life_seconds
+  trucks.filter(truck => {
+    watch = @watches[truck]
+    has_bid = watch.bid_at.get(pickup) is some(time) and time >= oldest
+    @wanted(truck).has(pickup) and not has_bid and watch.waited < @timing.patience_seconds
+  })
+}
+
+// Runs the dispatcher for a second, and judges its sales.
+fn Day.tick(edit self) -> List<(Size, ToTruck)> {
+  before = copy self
+  messages = @office.tick(@now)
+  sold = before.office.ledger.unserved()
+    .filter(pickup => @office.ledger.statuses[pickup] is not :unserved)
+  for pickup in sold { expect before.passed_over(pickup) == [] }
+
+  for truck in trucks {
+    if before.owes_answer(truck) { @watches[truck].waited += 1 }
+  }
+
+  for pickup, status in before.office.ledger.statuses {
+    if status is not :unserved { @last_taken[pickup] = @now }
+  }
+
+  @now += 1
+  messages
+}
+
+fn random_day(edit rng: random.Rng) -> Day {
+  crews = List.filled_by(truck_count, _ => {
+    waste = if rng.chance(0.8) { "refuse" } else { "glass" }
+    crew_until(rng.between(day_seconds / 2, 3 * day_seconds), waste)
+  })
+
+  pickups = List.filled_by(pickup_count, block => {
+    truck = rng.below(truck_count)
+    pickup_on(block, truck, waste: crews[truck].waste)
+  })
+
+  timing = Timing {
+    retry_seconds: rng.between(1, 10),
+    patience_seconds: rng.between(1, 30),
+    bid_life_seconds: rng.between(2, 60),
+  }
+
+  Day { office: Dispatcher(straight_road(crews, pickups), timing), timing }
+}
+
+fn random_quote(edit rng: random.Rng) -> Quote {
+  if rng.chance(0.02) { :refusal(:no_time) } else { :price(rng.below(20)) }
+}
+
+fn random_answer(edit rng: random.Rng, message: ToTruck) -> ToDispatcher {
+  match message {
+    :call(call) => :bids(Bids {
+      asked_at: call.asked_at,
+      quotes: call.pickups.map(pickup => (pickup, random_quote(edit rng))),
+    })
+    :award(award) => if rng.chance(0.5) { :accepted(award) } else { :declined(award) }
+    :noted(_) => panic("only a report is noted")
+  }
+}
+
+data StandIn { report: Report = Report { collected: [], is_broken: false }, is_deaf: Bool = false }
+
+// It may collect a pickup whose award it hasn't answered, as a truck does if its answer is lost.
+fn StandIn.live_a_second(edit self, edit rng: random.Rng, truck: Size, office: Dispatcher) {
+  if rng.chance(0.02) { @is_deaf = not @is_deaf }
+  if @report.is_broken { return }
+  for pickup, status in office.ledger.statuses {
+    if status.truck() == truck and rng.chance(0.005) { @report.collected.push_unique(pickup) }
+  }
+
+  @report.is_broken = rng.chance(0.005)
+}
+
+fn run_random_day(edit rng: random.Rng) {
+  var day = random_day(edit rng), answers = List<(Size, ToDispatcher)>()
+  var stand_ins = List.filled(truck_count, StandIn {})
+  report_chance = [0.02, 0.1, 1.0][rng.below(3)]
+  while day.now < day_seconds {
+    var arrivals = answers
+    for truck in trucks {
+      edit stand_in = stand_ins[truck]
+      stand_in.live_a_second(edit rng, truck, day.office)
+      if rng.chance(report_chance) { arrivals.push((truck, :report(stand_in.report))) }
+    }
+
+    rng.shuffle(edit arrivals)
+    for (truck, message) in arrivals { day.deliver(truck, message) }
+    heard = day.tick().filter(((truck, _)) => not stand_ins[truck].is_deaf)
+    answers = heard.map(((truck, message)) => (truck, random_answer(edit rng, message)))
+  }
+}
+
+test "a silent truck gets the dispatcher's full patience" (seed: u32) {
+  var rng = random.new(seed)
+  for _ in 0..5 { run_random_day(edit rng) }
+}
