@@ -6,7 +6,6 @@
 - **Does rule 6 cover a street that stops fitting while the auction is running?** Today it can't: sales take time, in which crews move on and win other streets. The auction just never rests while a street still fits. On a slow radio, a crew that's driving away from a street can decline it again and again, as its price rises each time, until it no longer fits. Taking it anyway would break rule 5.
 - **Should streets be sold so that the most get collected?** Today the cheapest goes first. It can fill up the only crew that had time for a longer street, which is then left, though another crew could have taken the cheap one.
 - **Should every sale wait for the last winner's new bid?** Today only the streets that it was lowest on do. The street next to the one that it won can go to a dearer crew. Waiting would make auctions longer.
-- **Should a report restore the dispatcher's patience?** Today only a bid or an answer to an award does. A truck that was silent through one auction can lose the next to a dearer crew that answers sooner, even if it has been reporting in between.
 - **What if a bid can expire before it arrives?** Rule 5 would then forbid a sale that rule 6 demands. Today a scenario is refused if a bid's life is shorter than the radio's slowest round trip. It could be run with a warning instead.
 - **Can a street weigh more, or take longer, than expected?** Today it can't: the simulation uses the fleet's figures.
 
@@ -19,6 +18,7 @@
 6. If the radio works, a street isn't left for tomorrow while a crew could fit it in.
 7. A revised route keeps the legs that are done or under way, and keeps the crew's other streets in their order.
 8. A truck has one unanswered award at most.
+9. After a breakdown, no crew that has yet to bid on a freed street is passed over for it until it has had the dispatcher's full patience.
 
 ## Other rules
 - A crew finishes the leg that it's on, including the drive to it, before it changes course. One that's driving home reaches the depot first.
@@ -29,6 +29,10 @@
 - Equal bids go to the truck that's listed first, and then to the street that's listed first in the routes.
 - A truck that has refused a street isn't asked about it again, and no truck is asked to bid after its shift.
 - The dispatcher waits `retry_seconds` only to repeat itself. A truck that has answered its latest call is called again as soon as there's a reason.
-- Once a truck has been silent for `patience_seconds`, the auction doesn't wait for it again until it has answered a call or an award. A shorter silence isn't held against it.
+- Once a truck has been silent for `patience_seconds`, the auction doesn't wait for it again until its patience is restored, so a dead radio is waited for once for each breakdown. Only these restore it:
+  - A bid, or an answer to an award.
+  - The first news of a breakdown that frees a street that the truck may bid on. The wait counts from then, and other streets of that waste may wait too.
+  - A report that arrives while the truck owes no answer. One that arrives while it owes an answer neither lengthens the wait nor starts it again.
+- A shorter silence isn't held against a truck.
 - An outage loses a message that's either sent or due during it.
 - A scenario is refused if it has an unknown field or name, repeats a name, lists a street twice for one waste, or has a truck whose waste no dump takes.

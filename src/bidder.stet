@@ -76,6 +76,9 @@ pub fn Bidder.hear_bids(edit self, bids: Bids) {
 
 pub fn Bidder.hear_breakdown(edit self) { @is_broken = true }
 
+// The wait starts afresh at the next turn in which the truck owes an answer.
+pub fn Bidder.restore_patience(edit self) { @owing_since = none }
+
 // Opens or settles the truck's award. A win changes its route, and a decline shows that its route
 // had changed, so either way it has to bid again.
 pub fn Bidder.set_award(edit self, now: Time, award: Award?) {
@@ -96,7 +99,7 @@ pub fn Bidder.price(self, now: Time, pickup: PickupId) -> Seconds? {
 }
 
 // Whether the truck has yet to answer its award, or has no fresh bid on one of these pickups.
-fn Bidder.owes_answer(self, now: Time, pickups: [PickupId]) -> Bool {
+pub fn Bidder.owes_answer(self, now: Time, pickups: [PickupId]) -> Bool {
   @award is not none or pickups.any(pickup => @price(now, pickup) is none)
 }
 
@@ -134,7 +137,7 @@ pub fn Bidder.take_turn(edit self, now: Time, pickups: [PickupId]) -> Bool {
       @owing_since = now
       @next_try = now
     }
-    // Only an answer restores patience that has run out, so a silent truck is waited for once.
+    // A lull doesn't restore patience that has run out, or each decline would mean a new wait.
     some(since) => {
       has_answered = not @must_bid_again and @priced_at >= since
       if not is_owing and (has_answered or @is_within_patience(now)) { @owing_since = none }

@@ -7,7 +7,7 @@ import ./agreement { after_hearing }
 import ./bidder { Bidder }
 import ./clock { Seconds, Time }
 import ./ledger { Ledger }
-import ./protocol { Award, Call, Timing, ToDispatcher, ToTruck }
+import ./protocol { Award, Call, Report, Timing, ToDispatcher, ToTruck }
 import ./roster { PickupId, Roster, TruckId }
 
 pub type Dispatcher {
@@ -44,7 +44,7 @@ pub fn Dispatcher.new(roster: Frozen<Roster>, timing: Timing) -> Dispatcher {
 }
 
 // Handles a truck's message, and returns the reply.
-pub fn Dispatcher.receive(edit self, truck: TruckId, message: ToDispatcher) -> ToTruck? {
+pub fn Dispatcher.receive(edit self, now: Time, truck: TruckId, message: ToDispatcher) -> ToTruck? {
   claim @ledger.statuses.size == (old @ledger).statuses.size
   claim every id, status in (old @ledger).statuses {
     @ledger.statuses[id] == after_hearing(status, id, truck, message)
@@ -57,13 +57,25 @@ pub fn Dispatcher.receive(edit self, truck: TruckId, message: ToDispatcher) -> T
     :accepted(award) => @ledger.record_accepted(truck, award)
     :declined(award) => @ledger.record_declined(truck, award)
     :report(report) => {
-      @ledger.record_report(truck, report)
-      if report.is_broken { @bidders[truck].hear_breakdown() }
+      @hear_report(now, truck, report)
       return :noted(report.revision())
     }
   }
 
   none
+}
+
+// A report never restores patience with a truck that owes an answer, or one that couldn't hear the
+// dispatcher could hold up the auction for as long as it kept reporting.
+fn Dispatcher.hear_report(edit self, now: Time, sender: TruckId, report: Report) {
+  freed = @ledger.record_report(sender, report)
+  if report.is_broken { @bidders[sender].hear_breakdown() }
+  for truck in 0..@bidders.size {
+    if not @lots_for(truck, now, freed).is_empty() { @bidders[truck].restore_patience() }
+  }
+
+  lots = @lots_for(sender, now, @ledger.unserved())
+  if not @bidders[sender].owes_answer(now, lots) { @bidders[sender].restore_patience() }
 }
 
 // Whether the list differs from the earlier one only by sales of unserved pickups to fresh bids.

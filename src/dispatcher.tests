@@ -14,7 +14,7 @@ fn after_call() -> Dispatcher {
   crews = [crew_until(9000), crew_until(9000), crew_until(9000), crew_until(9000, "glass")]
   var office = Dispatcher(straight_road(crews, [pickup_on(0), pickup_on(1)]), Timing {})
   expect office.tick(0).is_empty()
-  expect office.receive(0, :report(Report { collected: [], is_broken: true })) == :noted(1)
+  expect office.receive(0, 0, :report(Report { collected: [], is_broken: true })) == :noted(1)
   expect office.tick(0) == [(1, call(0, [0, 1])), (2, call(0, [0, 1]))]
   office
 }
@@ -24,10 +24,10 @@ const won = Award { number: 1, pickup: 1, price: 100 }
 // Both trucks have bid, and truck 2 was sent its award at time 3.
 fn after_award() -> Dispatcher {
   var office = after_call()
-  _ = office.receive(1, bids(0, :price(300), :price(400)))
+  _ = office.receive(1, 1, bids(0, :price(300), :price(400)))
   expect office.tick(1).is_empty() and office.ledger.unserved() == [0, 1]
 
-  _ = office.receive(2, bids(0, :price(200), :price(100)))
+  _ = office.receive(2, 2, bids(0, :price(200), :price(100)))
   expect office.tick(2).is_empty()
   expect office.tick(3) == [(2, :award(won))]
   office
@@ -35,56 +35,56 @@ fn after_award() -> Dispatcher {
 
 test "a winner bids again before the next sale, and its old bids don't count" {
   var office = after_award()
-  _ = office.receive(2, :accepted(won))
+  _ = office.receive(5, 2, :accepted(won))
   expect office.tick(5) == [(2, call(5, [0]))]
 
-  _ = office.receive(2, bids(0, :price(200), :price(100)))
+  _ = office.receive(6, 2, bids(0, :price(200), :price(100)))
   expect office.tick(6).is_empty() and office.ledger.unserved() == [0]
 
-  _ = office.receive(2, :bids(Bids { asked_at: 5, quotes: [(0, :price(301))] }))
+  _ = office.receive(7, 2, :bids(Bids { asked_at: 5, quotes: [(0, :price(301))] }))
   _ = office.tick(7)
   expect office.tick(8) == [(1, :award(Award { number: 2, pickup: 0, price: 300 }))]
 }
 
 test "a bid from before a win doesn't count, even if the win took no time" {
   var office = after_call()
-  _ = office.receive(1, bids(0, :price(300), :price(400)))
-  _ = office.receive(2, bids(0, :price(200), :price(100)))
+  _ = office.receive(0, 1, bids(0, :price(300), :price(400)))
+  _ = office.receive(0, 2, bids(0, :price(200), :price(100)))
   _ = office.tick(0)
-  _ = office.receive(2, :accepted(won))
+  _ = office.receive(0, 2, :accepted(won))
   _ = office.tick(0)
 
-  _ = office.receive(2, bids(0, :price(200), :price(100)))
+  _ = office.receive(0, 2, bids(0, :price(200), :price(100)))
   _ = office.tick(0)
   expect office.ledger.statuses == [:unserved, :assigned(2)]
 }
 
 test "while a winner is awaited, a pickup that another truck bid less for is sold" {
   var office = after_call()
-  _ = office.receive(1, bids(0, :price(199), :price(400)))
-  _ = office.receive(2, bids(0, :price(200), :price(100)))
+  _ = office.receive(1, 1, bids(0, :price(199), :price(400)))
+  _ = office.receive(1, 2, bids(0, :price(200), :price(100)))
   for now in 1..=2 { _ = office.tick(now) }
   expect office.ledger.statuses is [:awaiting(1, _), :awaiting(2, _)]
 }
 
 test "while a winner is awaited, a pickup that it refused is sold" {
   var office = after_call()
-  _ = office.receive(1, bids(0, :price(300), :price(400)))
-  _ = office.receive(2, bids(0, :refusal(:too_heavy), :price(100)))
+  _ = office.receive(1, 1, bids(0, :price(300), :price(400)))
+  _ = office.receive(1, 2, bids(0, :refusal(:too_heavy), :price(100)))
   for now in 1..=2 { _ = office.tick(now) }
   expect office.ledger.statuses is [:awaiting(1, _), :awaiting(2, _)]
 }
 
 test "a truck that bids while its award is unanswered wins nothing more" {
   var office = after_award()
-  _ = office.receive(2, bids(3, :price(1), :price(1)))
+  _ = office.receive(4, 2, bids(3, :price(1), :price(1)))
   for now in 4..100 { _ = office.tick(now) }
   expect office.ledger.statuses is [:awaiting(1, _), :awaiting(2, _)]
 }
 
 test "a declined pickup is auctioned again" {
   var office = after_award()
-  _ = office.receive(2, :declined(won))
+  _ = office.receive(5, 2, :declined(won))
   expect office.tick(5) == [(2, call(5, [0, 1]))]
 }
 
@@ -101,7 +101,7 @@ test "an unanswered award is repeated and never resold, while the rest are sold"
 
 test "a silent truck is asked again, and holds up the sale for a minute" {
   var office = after_call()
-  _ = office.receive(1, bids(0, :price(300), :price(400)))
+  _ = office.receive(9, 1, bids(0, :price(300), :price(400)))
   expect office.tick(9).is_empty() and office.tick(10) == [(2, call(10, [0, 1]))]
 
   _ = office.tick(59)
@@ -112,35 +112,35 @@ test "a silent truck is asked again, and holds up the sale for a minute" {
 
 test "a silent truck holds up one sale, and not the next auction too" {
   var office = after_call()
-  _ = office.receive(1, bids(0, :price(200), :price(100)))
+  _ = office.receive(60, 1, bids(0, :price(200), :price(100)))
   _ = office.tick(60)
-  _ = office.receive(1, :accepted(won))
+  _ = office.receive(61, 1, :accepted(won))
 
   // Truck 1 wins the last pickup, and declines it after a second in which nothing is for sale.
   for (number, now) in [(2, 61), (3, 64)] {
     _ = office.tick(now)
-    _ = office.receive(1, :bids(Bids { asked_at: now, quotes: [(0, :price(50))] }))
+    _ = office.receive(now + 1, 1, :bids(Bids { asked_at: now, quotes: [(0, :price(50))] }))
     _ = office.tick(now + 1)
     award = Award { number, pickup: 0, price: 50 }
     expect office.tick(now + 2) == [(1, :award(award))]
-    _ = office.receive(1, :declined(award))
+    _ = office.receive(now + 3, 1, :declined(award))
   }
 }
 
 test "a truck that missed one call as an auction ended is still waited for in the next" {
   var office = after_call()
-  _ = office.receive(1, bids(0, :price(100), :price(400)))
-  _ = office.receive(2, bids(0, :price(300), :price(350)))
+  _ = office.receive(1, 1, bids(0, :price(100), :price(400)))
+  _ = office.receive(1, 2, bids(0, :price(300), :price(350)))
   _ = office.tick(1)
-  _ = office.receive(1, :accepted(Award { number: 1, pickup: 0, price: 100 }))
+  _ = office.receive(2, 1, :accepted(Award { number: 1, pickup: 0, price: 100 }))
 
   // This call is lost, and isn't repeated, since the last pickup is sold without it.
   expect office.tick(2) == [(1, call(2, [1]))]
   _ = office.tick(3)
-  _ = office.receive(2, :declined(Award { number: 2, pickup: 1, price: 350 }))
+  _ = office.receive(200, 2, :declined(Award { number: 2, pickup: 1, price: 350 }))
 
   _ = office.tick(200)
-  _ = office.receive(2, :bids(Bids { asked_at: 200, quotes: [(1, :price(900))] }))
+  _ = office.receive(201, 2, :bids(Bids { asked_at: 200, quotes: [(1, :price(900))] }))
   _ = office.tick(259)
   expect office.ledger.unserved() == [1]
   _ = office.tick(260)
@@ -151,13 +151,13 @@ test "only an answer to its latest call has a truck called again early" {
   var office = after_call()
   _ = office.tick(10)
   asked_at = each(0, 10)
-  _ = office.receive(1, :bids(Bids { asked_at, quotes: [(0, :price(300))] }))
+  _ = office.receive(12, 1, :bids(Bids { asked_at, quotes: [(0, :price(300))] }))
   expect office.tick(12).has((1, call(12, [0, 1]))) == (asked_at == 10)
 }
 
 test "a bid wins nothing once it's over ten minutes old, and is asked for again" {
   var office = after_call()
-  _ = office.receive(1, bids(0, :price(300), :price(400)))
+  _ = office.receive(1, 1, bids(0, :price(300), :price(400)))
   now = each(600, 601)
   expect office.tick(now).has((1, call(now, [0, 1])))
   expect office.ledger.unserved().size == if now == 600 { 1 } else { 2 }
@@ -166,10 +166,10 @@ test "a bid wins nothing once it's over ten minutes old, and is asked for again"
 test "a bid that expires during the auction holds up a dearer one for a minute, but not a tie" {
   var office = after_call()
   expired = each(299, 300)
-  _ = office.receive(1, bids(0, :price(expired), :refusal(:no_time)))
+  _ = office.receive(1, 1, bids(0, :price(expired), :refusal(:no_time)))
   for now in [1, 601] { _ = office.tick(now) }
 
-  _ = office.receive(2, bids(601, :price(300), :refusal(:no_time)))
+  _ = office.receive(602, 2, bids(601, :price(300), :refusal(:no_time)))
   _ = office.tick(660)
   expect office.ledger.unserved().has(0) == (expired < 300)
   _ = office.tick(661)
@@ -178,14 +178,17 @@ test "a bid that expires during the auction holds up a dearer one for a minute, 
 
 test "a tie goes to the first truck and the first pickup" {
   var office = after_call()
-  for truck in [2, 1] { _ = office.receive(truck, bids(0, :price(50), :price(50))) }
+  for truck in [2, 1] {
+    _ = office.receive(1, truck, bids(0, :price(50), :price(50)))
+  }
+
   _ = office.tick(1)
   expect office.ledger.statuses[0].truck() == 1 and office.ledger.unserved() == [1]
 }
 
 test "a truck isn't asked again after it refuses, or after its shift" {
   var office = after_call()
-  _ = office.receive(1, bids(0, :refusal(:no_time), :refusal(:too_heavy)))
+  _ = office.receive(1, 1, bids(0, :refusal(:no_time), :refusal(:too_heavy)))
   expect office.tick(8000) == [(2, call(8000, [0, 1]))]
   expect office.tick(9001).is_empty() and office.ledger.unserved() == [0, 1]
 }

@@ -210,7 +210,7 @@ pub fn Fleet.deliver(edit self, now: Time, packet: PacketId) {
     :to_truck(id, message) => if @trucks[id].receive(now, message) is some(reply) {
       @air.send(:from_truck(id, reply))
     }
-    :from_truck(id, message) => if @dispatcher.receive(id, message) is some(reply) {
+    :from_truck(id, message) => if @dispatcher.receive(now, id, message) is some(reply) {
       @air.send(:to_truck(id, reply))
     }
   }

@@ -58,14 +58,25 @@ pub spec fn Status.after_report(self, pickup: PickupId, truck: TruckId, report: 
   }
 }
 
-pub fn Ledger.record_report(edit self, truck: TruckId, report: Report) {
+// Returns the pickups that the report frees.
+pub fn Ledger.record_report(edit self, truck: TruckId, report: Report) -> List<PickupId> {
   claim every id, status in old @statuses {
     @statuses[id] == status.after_report(id, truck, report)
   }
 
-  for pickup in report.collected { @statuses[pickup] = :collected(truck) }
-  if not report.is_broken { return }
-  for edit status in @statuses {
-    if status.truck() == truck and status is not :collected(_) { status = :unserved }
+  claim every id, status in old @statuses {
+    result.has(id) == (status is not :unserved and @statuses[id] is :unserved)
   }
+
+  for pickup in report.collected { @statuses[pickup] = :collected(truck) }
+  if not report.is_broken { return [] }
+  var freed = List<PickupId>()
+  for id, edit status in @statuses {
+    if status.truck() == truck and status is not :collected(_) {
+      status = :unserved
+      freed.push(id)
+    }
+  }
+
+  freed
 }

@@ -41,7 +41,7 @@ fn Day.owes_answer(self, truck: Size) -> Bool {
 
 fn Day.deliver(edit self, sender: Size, message: ToDispatcher) {
   on_sale = @office.ledger.unserved()
-  _ = @office.receive(sender, message)
+  _ = @office.receive(@now, sender, message)
   match message {
     :bids(bids) => for (pickup, _) in bids.quotes {
       @watches[sender].bid_at[pickup] = bids.asked_at
