@@ -192,3 +192,68 @@ test "a truck isn't asked again after it refuses, or after its shift" {
   expect office.tick(8000) == [(2, call(8000, [0, 1]))]
   expect office.tick(9001).is_empty() and office.ledger.unserved() == [0, 1]
 }
+
+const breakdown = ToDispatcher.report(Report { collected: [], is_broken: true })
+
+// Runs the dispatcher with nothing more heard, and returns when it sells the pickup.
+fn time_of_sale(edit office: Dispatcher, from: Time, pickup: PickupId) -> Time? {
+  for now in from..9000 {
+    _ = office.tick(now)
+    if office.ledger.statuses[pickup] is not :unserved { return now }
+  }
+
+  none
+}
+
+test "a report that settles an award doesn't start the wait for a bid again" {
+  var office = after_award()
+  _ = office.receive(50, 2, :report(Report { collected: [1], is_broken: false }))
+  expect office.tick(50) == [(2, call(50, [0]))]
+  expect time_of_sale(edit office, 51, 0) == 63
+}
+
+// Truck 1 has won pickup 0, and still has its own pickup 1. Truck 2 bid 200 and truck 3 bid 300, on
+// a call at time 0, and truck 2 is never heard from again.
+fn before_second_breakdown() -> Dispatcher {
+  day = straight_road(List.filled(4, crew_until(9000)), [pickup_on(0), pickup_on(1, truck: 1)])
+  var office = Dispatcher(day, Timing {})
+  _ = office.receive(0, 0, breakdown)
+  _ = office.tick(0)
+  for truck in 1..=3 {
+    _ = office.receive(1, truck, :bids(Bids { asked_at: 0, quotes: [(0, :price(100 * truck))] }))
+  }
+
+  _ = office.tick(1)
+  _ = office.receive(2, 1, :accepted(Award { number: 1, pickup: 0, price: 100 }))
+  _ = office.tick(2)
+  office
+}
+
+test "a silent truck that wins on an earlier bid isn't waited for any longer" {
+  var office = before_second_breakdown()
+  _ = office.receive(100, 1, breakdown)
+  _ = office.tick(100)
+  expect office.ledger.statuses is [:awaiting(2, _), :unserved]
+
+  _ = office.receive(101, 3, bids(100, :price(300), :price(300)))
+  expect time_of_sale(edit office, 101, 1) == 160
+}
+
+test "the waits for a truck that's been silent since a breakdown add up" {
+  var office = before_second_breakdown()
+  _ = office.tick(600)
+  _ = office.receive(601, 1, :report(Report { collected: [1], is_broken: true }))
+  _ = office.tick(601)
+
+  // Truck 2's bid has just expired. It holds up the sale for 50 seconds, until truck 3 bids less.
+  _ = office.receive(602, 3, :bids(Bids { asked_at: 601, quotes: [(0, :price(300))] }))
+  _ = office.tick(649)
+  _ = office.receive(650, 3, :bids(Bids { asked_at: 601, quotes: [(0, :price(150))] }))
+  expect time_of_sale(edit office, 650, 0) == 650
+
+  _ = office.tick(651)
+  _ = office.receive(700, 3, :declined(Award { number: 2, pickup: 0, price: 150 }))
+  _ = office.tick(700)
+  _ = office.receive(701, 3, :bids(Bids { asked_at: 700, quotes: [(0, :price(300))] }))
+  expect time_of_sale(edit office, 701, 0) == 710
+}
