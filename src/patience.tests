@@ -13,6 +13,7 @@ const trucks = List.filled_by(truck_count, truck => Size(truck))
 
 data Stopwatch {
   waited: Int = 0,                // seconds of owing an answer, since its patience was restored
+  has_answered: Bool = false,     // since the last breakdown that freed a pickup for it
   bid_at: Map<Int, Int> = Map(),  // the latest call in which it priced each pickup
 }
 
@@ -34,14 +35,19 @@ fn Day.wanted(self, truck: Size) -> List<Size> {
   )
 }
 
+fn Day.has_price(self, truck: Size, pickup: Size) -> Bool {
+  @office.bidders[truck].price(@now, pickup) is not none
+}
+
 fn Day.owes_answer(self, truck: Size) -> Bool {
   @office.ledger.statuses.any(status => status is :awaiting(winner, _) and winner == truck)
-    or @wanted(truck).any(pickup => @office.bidders[truck].price(@now, pickup) is none)
+    or @wanted(truck).any(pickup => not @has_price(truck, pickup))
 }
 
 fn Day.deliver(edit self, sender: Size, message: ToDispatcher) {
   on_sale = @office.ledger.unserved()
   _ = @office.receive(@now, sender, message)
+  if message is not :report(_) { @watches[sender].has_answered = true }
   match message {
     :bids(bids) => for (pickup, _) in bids.quotes {
       @watches[sender].bid_at[pickup] = bids.asked_at
@@ -50,7 +56,10 @@ fn Day.deliver(edit self, sender: Size, message: ToDispatcher) {
     :report(_) => {
       if not @owes_answer(sender) { @watches[sender].waited = 0 }
       for truck in trucks {
-        if @wanted(truck).any(pickup => not on_sale.has(pickup)) { @watches[truck].waited = 0 }
+        if @wanted(truck).any(pickup => not on_sale.has(pickup)) {
+          @watches[truck].waited = 0
+          @watches[truck].has_answered = false
+        }
       }
     }
   }
@@ -67,13 +76,27 @@ fn Day.passed_over(self, pickup: Size) -> List<Size> {
   })
 }
 
-// Runs the dispatcher for a second, and judges its sales.
+// Whether there's a bid for this waste, and no truck that may still be waited for.
+fn Day.is_sale_due(self, waste: Str) -> Bool {
+  rivals = trucks.filter(truck => @office.roster.crews[truck].waste == waste)
+  has_offer = rivals.any(truck => @wanted(truck).any(pickup => @has_price(truck, pickup)))
+  awaited = rivals.filter(truck => @owes_answer(truck)).map(truck => @watches[truck])
+  has_offer
+    and awaited.all(watch => not watch.has_answered and watch.waited >= @timing.patience_seconds)
+}
+
+// Runs the dispatcher for a second, and judges what it sells and what it holds back.
 fn Day.tick(edit self) -> List<(Size, ToTruck)> {
   before = copy self
   messages = @office.tick(@now)
   sold = before.office.ledger.unserved()
     .filter(pickup => @office.ledger.statuses[pickup] is not :unserved)
   for pickup in sold { expect before.passed_over(pickup) == [] }
+  for waste in ["refuse", "glass"] {
+    if before.is_sale_due(waste) {
+      expect sold.any(pickup => @office.roster.pickups[pickup].waste == waste)
+    }
+  }
 
   for truck in trucks {
     if before.owes_answer(truck) { @watches[truck].waited += 1 }
@@ -154,7 +177,7 @@ fn run_random_day(edit rng: random.Rng) {
   }
 }
 
-test "a silent truck gets the dispatcher's full patience" (seed: u32) {
+test "a silent truck gets the dispatcher's full patience, and no more" (seed: u32) {
   var rng = random.new(seed)
   for _ in 0..5 { run_random_day(edit rng) }
 }
