@@ -19,6 +19,7 @@
 7. A revised route keeps the legs that are done or under way, and keeps the crew's other streets in their order.
 8. A truck has one unanswered award at most.
 9. After a breakdown, no crew that has yet to bid on a freed street is passed over for it until it has had the dispatcher's full patience.
+10. A truck that never answers holds up the sales that follow a breakdown for `patience_seconds` at most, however often it reports meanwhile.
 
 ## Other rules
 - A crew finishes the leg that it's on, including the drive to it, before it changes course. One that's driving home reaches the depot first.
@@ -33,6 +34,6 @@
   - A bid, or an answer to an award.
   - The first news of a breakdown that frees a street that the truck may bid on. The wait counts from then, and other streets of that waste may wait too.
   - A report that arrives while the truck owes no answer. One that arrives while it owes an answer neither lengthens the wait nor starts it again.
-- A shorter silence isn't held against a truck.
+- A shorter silence isn't held against a truck, unless it has answered nothing since the breakdown. Then its waits add up.
 - An outage loses a message that's either sent or due during it.
 - A scenario is refused if it has an unknown field or name, repeats a name, lists a street twice for one waste, or has a truck whose waste no dump takes.

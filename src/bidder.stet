@@ -14,6 +14,8 @@ pub type Bidder {
   priced_at: Time = 0,          // prices from any earlier call are out of date
   after_calls: Time = 0,        // later than every call that it has been sent
   owing_since: Time? = none,    // when the dispatcher began to need an answer
+  earlier_waits: Int = 0,       // seconds of patience that were used up before that
+  answered_at: Time? = none,    // its latest answer, unless a breakdown has freed pickups since
   next_try: Time = 0,
   pub readonly timing: Timing,
   source: ProofOnly<Bids?> = proof_only(none),  // the message that its prices came from
@@ -54,7 +56,9 @@ pub spec fn Bidder.follows(self, earlier: Bidder, now: Time) -> Bool {
 
 pub fn Bidder.new(timing: Timing) -> Bidder { Bidder { timing } }
 
-pub fn Bidder.hear_bids(edit self, bids: Bids) {
+pub fn Bidder.hear_bids(edit self, now: Time, bids: Bids) {
+  @answered_at = now
+  @earlier_waits = 0
   is_current = @is_current(bids)
   if is_current {
     @prices.clear()
@@ -74,10 +78,26 @@ pub fn Bidder.hear_bids(edit self, bids: Bids) {
   }
 }
 
+// The truck has accepted or declined this award.
+pub fn Bidder.hear_decision(edit self, now: Time, award: Award) {
+  if @award != award { return }
+  @answered_at = now
+  @restore_patience()
+}
+
 pub fn Bidder.hear_breakdown(edit self) { @is_broken = true }
 
 // The wait starts afresh at the next turn in which the truck owes an answer.
-pub fn Bidder.restore_patience(edit self) { @owing_since = none }
+pub fn Bidder.restore_patience(edit self) {
+  @owing_since = none
+  @earlier_waits = 0
+}
+
+// Another truck's breakdown has freed pickups that this one may bid on.
+pub fn Bidder.begin_auction(edit self) {
+  @answered_at = none
+  @restore_patience()
+}
 
 // Opens or settles the truck's award. A win changes its route, and a decline shows that its route
 // had changed, so either way it has to bid again.
@@ -85,7 +105,11 @@ pub fn Bidder.set_award(edit self, now: Time, award: Award?) {
   @award = award
   @must_bid_again = true
   @priced_at = max(now, @after_calls)
-  @owing_since = none
+  @next_try = now
+
+  // A truck can win on a bid from before it fell silent, which earns it no more patience.
+  has_bid = @owing_since is some(since) and @answered_at is some(time) and time > since
+  if award is not none and has_bid { @restore_patience() }
 }
 
 fn Bidder.is_stale(self, now: Time) -> Bool {
@@ -98,14 +122,18 @@ pub fn Bidder.price(self, now: Time, pickup: PickupId) -> Seconds? {
   @prices.get(pickup)
 }
 
-// Whether the truck has yet to answer its award, or has no fresh bid on one of these pickups.
-pub fn Bidder.owes_answer(self, now: Time, pickups: [PickupId]) -> Bool {
-  @award is not none or pickups.any(pickup => @price(now, pickup) is none)
+// Whether the truck has no fresh bid on one of these pickups.
+pub fn Bidder.owes_bid(self, now: Time, pickups: [PickupId]) -> Bool {
+  pickups.any(pickup => @price(now, pickup) is none)
+}
+
+fn Bidder.owes_answer(self, now: Time, pickups: [PickupId]) -> Bool {
+  @award is not none or @owes_bid(now, pickups)
 }
 
 // Whether the dispatcher has begun to wait for the truck, and hasn't given up.
 fn Bidder.is_within_patience(self, now: Time) -> Bool {
-  @owing_since is some(since) and now - since < @timing.patience_seconds
+  @owing_since is some(since) and @earlier_waits + (now - since) < @timing.patience_seconds
 }
 
 // Whether the truck owes an answer, and hasn't been silent for too long.
@@ -140,7 +168,11 @@ pub fn Bidder.take_turn(edit self, now: Time, pickups: [PickupId]) -> Bool {
     // A lull doesn't restore patience that has run out, or each decline would mean a new wait.
     some(since) => {
       has_answered = not @must_bid_again and @priced_at >= since
-      if not is_owing and (has_answered or @is_within_patience(now)) { @owing_since = none }
+      if not is_owing and (has_answered or @is_within_patience(now)) {
+        // A short silence is forgiven only in a truck that has answered since the breakdown.
+        if @answered_at is none { @earlier_waits += now - since }
+        @owing_since = none
+      }
     }
   }
 

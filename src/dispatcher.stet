@@ -52,8 +52,9 @@ pub fn Dispatcher.receive(edit self, now: Time, truck: TruckId, message: ToDispa
 
   claim result is none or result is some(:noted(_))
 
+  if message is :accepted(award) | :declined(award) { @bidders[truck].hear_decision(now, award) }
   match message {
-    :bids(bids) => @bidders[truck].hear_bids(bids)
+    :bids(bids) => @bidders[truck].hear_bids(now, bids)
     :accepted(award) => @ledger.record_accepted(truck, award)
     :declined(award) => @ledger.record_declined(truck, award)
     :report(report) => {
@@ -71,11 +72,17 @@ fn Dispatcher.hear_report(edit self, now: Time, sender: TruckId, report: Report)
   freed = @ledger.record_report(sender, report)
   if report.is_broken { @bidders[sender].hear_breakdown() }
   for truck in 0..@bidders.size {
-    if not @lots_for(truck, now, freed).is_empty() { @bidders[truck].restore_patience() }
+    if not @lots_for(truck, now, freed).is_empty() { @bidders[truck].begin_auction() }
   }
 
-  lots = @lots_for(sender, now, @ledger.unserved())
-  if not @bidders[sender].owes_answer(now, lots) { @bidders[sender].restore_patience() }
+  if not @needs_answer_from(sender, now) { @bidders[sender].restore_patience() }
+}
+
+// This goes by the list, since a Bidder keeps a settled award until the next tick.
+fn Dispatcher.needs_answer_from(self, truck: TruckId, now: Time) -> Bool {
+  heard = @bidders[truck]
+  (heard.award is some(award) and @ledger.is_awaiting(truck, award))
+    or heard.owes_bid(now, @lots_for(truck, now, @ledger.unserved()))
 }
 
 // Whether the list differs from the earlier one only by sales of unserved pickups to fresh bids.

@@ -213,7 +213,7 @@ test "a report that settles an award doesn't start the wait for a bid again" {
 }
 
 // Truck 1 has won pickup 0, and still has its own pickup 1. Truck 2 bid 200 and truck 3 bid 300, on
-// a call at time 0, and truck 2 is never heard from again.
+// a call at time 0.
 fn before_second_breakdown() -> Dispatcher {
   day = straight_road(List.filled(4, crew_until(9000)), [pickup_on(0), pickup_on(1, truck: 1)])
   var office = Dispatcher(day, Timing {})
@@ -239,7 +239,7 @@ test "a silent truck that wins on an earlier bid isn't waited for any longer" {
   expect time_of_sale(edit office, 101, 1) == 160
 }
 
-test "the waits for a truck that's been silent since a breakdown add up" {
+test "the waits for a truck that's been silent since a breakdown add up, until it answers" {
   var office = before_second_breakdown()
   _ = office.tick(600)
   _ = office.receive(601, 1, :report(Report { collected: [1], is_broken: true }))
@@ -252,8 +252,33 @@ test "the waits for a truck that's been silent since a breakdown add up" {
   expect time_of_sale(edit office, 650, 0) == 650
 
   _ = office.tick(651)
-  _ = office.receive(700, 3, :declined(Award { number: 2, pickup: 0, price: 150 }))
-  _ = office.tick(700)
-  _ = office.receive(701, 3, :bids(Bids { asked_at: 700, quotes: [(0, :price(300))] }))
-  expect time_of_sale(edit office, 701, 0) == 710
+  has_answered = each(false, true)
+  if has_answered {
+    _ = office.receive(660, 2, :bids(Bids { asked_at: 649, quotes: [(0, :price(200))] }))
+  }
+
+  _ = office.tick(1299)
+  _ = office.receive(1300, 3, :declined(Award { number: 2, pickup: 0, price: 150 }))
+  _ = office.tick(1300)
+  _ = office.receive(1301, 3, :bids(Bids { asked_at: 1300, quotes: [(0, :price(300))] }))
+  expect time_of_sale(edit office, 1301, 0) == some(if has_answered { 1360 } else { 1310 })
+}
+
+test "a truck that wins on a bid made during the wait has a full minute to answer" {
+  var office = after_call()
+  _ = office.receive(1, 1, bids(0, :price(300), :price(400)))
+  _ = office.receive(59, 2, :bids(Bids { asked_at: 0, quotes: [(1, :price(100))] }))
+  expect time_of_sale(edit office, 59, 0) == 120
+}
+
+test "a report that settles an award restores patience if no bid is needed" {
+  var office = after_award()
+  expect time_of_sale(edit office, 4, 0) == 63
+  _ = office.receive(100, 2, :report(Report { collected: [1], is_broken: false }))
+  _ = office.tick(100)
+
+  _ = office.receive(200, 1, :declined(Award { number: 2, pickup: 0, price: 300 }))
+  _ = office.tick(200)
+  _ = office.receive(201, 1, :bids(Bids { asked_at: 200, quotes: [(0, :price(900))] }))
+  expect time_of_sale(edit office, 201, 0) == 260
 }
