@@ -88,3 +88,37 @@ test "a dead radio doesn't hold up a second breakdown's street for long" with sc
 test "a silent crew that has since reported is waited for after a decline" with scenarios {
   with_tool(() => expect_day("late_decline"))
 }
+
+// The village, with a street that joins no other.
+fn village_and_isle() -> Text {
+  isle = `{"name": "Isle Rd", "from": "Pier", "to": "Point", "drive_seconds": 60}`
+  village.replace(`"drive_seconds": 300}`, `"drive_seconds": 300}, ` + isle)
+}
+
+fn one_way_to(junction: Str, scenario: Str) -> Text {
+  scenario.replace("\"to\": \"{junction}\"", "\"to\": \"{junction}\", \"one_way\": true")
+}
+
+test "a street or a dump that's cut off is named, and the shift isn't blamed" with scenarios {
+  with_tool(() => {
+    last_stop = `"kg": 700, "loading_seconds": 900}`
+    isle_stop = `{"street": "Isle Rd", "kg": 100, "loading_seconds": 60}`
+    expect run_command(
+      "-",
+      input: village_and_isle().replace(last_stop, "{last_stop}, {isle_stop}"),
+    ) == refused(1, "Bo can't drive from its depot along Isle Rd and back")
+    expect run_command("-", input: one_way_to("Farm", one_way_to("Quarry", village)))
+      == refused(1, "Ada can't drive from its depot along Farm Track and back")
+    expect run_command("-", input: one_way_to("Quarry", village))
+      == refused(1, "Ada can't drive from its depot to a dump for refuse and back")
+  })
+}
+
+test "the shift is blamed if the truck doesn't need what's cut off" with scenarios {
+  barge = `{"name": "the barge", "at": "Pier", "wastes": ["refuse"], "unloading_seconds": 60}`
+  scenario = village_and_isle().replace(`"dumps": [`, `"dumps": [` + "{barge}, ")
+  with_tool(() => {
+    expect run_command("-", input: scenario.replace("07:45", "06:50"))
+      == refused(1, "Bo can't drive its own route, unload and park within its shift")
+  })
+}
