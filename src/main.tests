@@ -1,5 +1,8 @@
 // These tests run the real main on a simulated machine.
+import json
+import random
 import server/scenarios { CommandResult, run_command }
+import ./maps { random_town }
 
 const village: Str = embed "../examples/village.json"
 const village_report: Str = embed "../examples/village.out"
@@ -120,5 +123,20 @@ test "the shift is blamed if the truck doesn't need what's cut off" with scenari
   with_tool(() => {
     expect run_command("-", input: scenario.replace("07:45", "06:50"))
       == refused(1, "Bo can't drive its own route, unload and park within its shift")
+  })
+}
+
+test "the error for a route is true of the map, and only a bad route is refused" (seed: u32)
+    with scenarios {
+  var rng = random.new(seed)
+  towns = List.filled_by(20, _ => random_town(edit rng))
+  with_tool(() => {
+    for town in towns {
+      outcome = run_command("- --until 00:00", input: json.encode(town))
+      match town.expected_error() {
+        some(message) => expect outcome == refused(1, message)
+        none => expect outcome.exit_code == 0
+      }
+    }
   })
 }
