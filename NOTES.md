@@ -20,6 +20,7 @@
 8. A truck has one unanswered award at most.
 9. After a breakdown, no crew that has yet to bid on a freed street is passed over for it until it has had the dispatcher's full patience.
 10. A truck that never answers holds up the sales that follow a breakdown for `patience_seconds` at most, however often it reports meanwhile.
+11. An error that names a street or the dumps as cut off is true of the map. A drive of over 48 hours counts as no way at all.
 
 ## Other rules
 - A crew finishes the leg that it's on, including the drive to it, before it changes course. One that's driving home reaches the depot first.
@@ -37,3 +38,4 @@
 - A shorter silence isn't held against a truck, unless it has answered nothing since the breakdown. Then its waits add up.
 - An outage loses a message that's either sent or due during it.
 - A scenario is refused if it has an unknown field or name, repeats a name, lists a street twice for one waste, or has a truck whose waste no dump takes.
+- A scenario is refused for the first listed truck whose own route doesn't fit. The error names the first street on that route that it can't reach from its depot or come back from. Failing that, it names the dumps, if the truck has something to unload and that's so of every dump for its waste. Otherwise it blames the shift.

@@ -7,6 +7,7 @@ import ./fleet
 import ./input
 import ./radio { Percent }
 import ./report
+import ./roster { Roster, TruckId }
 import ./simulation { Scenario }
 import ./transcript
 
@@ -33,6 +34,18 @@ fn complain(exit_code: u8, message: Str) -> u8 {
   io.report(exit_code, "auction: {system.unquoted_line(message)}")
 }
 
+// Why a truck's own route can't be driven. The map comes first, as no longer shift would help.
+fn route_error(day: Roster, truck: TruckId) -> Text {
+  crew = day.crews[truck]
+  if day.cut_off_street(truck) is some(street) {
+    "{crew.name} can't drive from its depot along {street.name} and back"
+  } else if day.are_dumps_cut_off(truck) {
+    "{crew.name} can't drive from its depot to a dump for {crew.waste} and back"
+  } else {
+    "{crew.name} can't drive its own route, unload and park within its shift"
+  }
+}
+
 fn main() -> u8 {
   options = cli.read<Options>("auction") catch e { return cli.report(e) }
   scenario = load(options) catch failure {
@@ -52,10 +65,7 @@ fn main() -> u8 {
     print(report.describe(scenario, nodes, until))
   }) catch failure {
     return match failure {
-      fleet.RouteDoesNotFit(e) => {
-        name = scenario.roster.crews[e.truck].name
-        complain(1, "{name} can't drive its own route, unload and park within its shift")
-      }
+      fleet.RouteDoesNotFit(e) => complain(1, route_error(scenario.roster, e.truck))
       io.Error(e) => complain(3, "the output is incomplete: {e}")
     }
   }

@@ -45,4 +45,29 @@ pub fn Roster.own_pickups(self, truck: TruckId) -> List<PickupId> {
   own
 }
 
+// The first street on a truck's own route that it can't reach from its depot, or come back from.
+pub fn Roster.cut_off_street(self, truck: TruckId) -> Street? {
+  for id in @own_pickups(truck) {
+    street = @pickups[id].street
+    if not street.passes().any(pass => @has_round_trip(truck, pass.entry, pass.exit)) {
+      return street
+    }
+  }
+
+  none
+}
+
+// Whether a truck's own route gives it a load, and no dump that it can drive to and back takes it.
+pub fn Roster.are_dumps_cut_off(self, truck: TruckId) -> Bool {
+  waste = @crews[truck].waste
+  @own_pickups(truck).any(id => @pickups[id].kg > 0)
+    and not @dumps.any(dump => dump.wastes.has(waste) and @has_round_trip(truck, dump.at, dump.at))
+}
+
+// Whether the truck can drive from its depot to `entry`, and from `exit` to its depot.
+fn Roster.has_round_trip(self, truck: TruckId, entry: Junction, exit: Junction) -> Bool {
+  depot = @crews[truck].depot
+  @city.drive(depot, entry) is not none and @city.drive(exit, depot) is not none
+}
+
 pub fn Pickup.work_seconds(self) -> Size { @street.drive_seconds + @loading_seconds }
