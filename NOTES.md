@@ -1,13 +1,8 @@
 # Notes
 
 ## Open questions
-- **Should a street go to a second truck when the first never answers its award?** Today it doesn't, since the first may have accepted and only its answer was lost. The street stays "awaiting confirmation", even overnight, and is left for tomorrow if the award never arrived. By rule 8, silence ties up only one auctioned street.
-- **What if a truck's own route doesn't fit its shift or its capacity?** Today the scenario is refused. The excess could be auctioned instead.
-- **Does rule 6 cover a street that stops fitting while the auction is running?** Today it can't: sales take time, in which crews move on and win other streets. The auction just never rests while a street still fits. On a slow radio, a crew that's driving away from a street can decline it again and again, as its price rises each time, until it no longer fits. Taking it anyway would break rule 5.
-- **Should streets be sold so that the most get collected?** Today the cheapest goes first. It can fill up the only crew that had time for a longer street, which is then left, though another crew could have taken the cheap one.
-- **Should every sale wait for the last winner's new bid?** Today only the streets that it was lowest on do. The street next to the one that it won can go to a dearer crew. Waiting would make auctions longer.
-- **What if a bid can expire before it arrives?** Rule 5 would then forbid a sale that rule 6 demands. Today a scenario is refused if a bid's life is shorter than the radio's slowest round trip. It could be run with a warning instead.
-- **Can a street weigh more, or take longer, than expected?** Today it can't: the simulation uses the fleet's figures.
+- **Does rule 10 cover a street that's sold again after a decline?** Today it does, unless the silent truck reported while it owed no answer. That restores its patience, even if the lull was only the few seconds of an award. So a truck that can send but not hear may be waited for again at each such decline.
+- **Is a report that lists an awarded street as collected an answer to that award?** Today it settles the award, but counts as a report: it restores patience only if the truck owes no bid.
 
 ## Rules that must always hold
 1. Two crews are never sent for the same waste on the same street, and it's never collected twice, whatever the radio loses, delays or repeats.
@@ -15,7 +10,7 @@
 3. The dispatcher's list doesn't lie. A street that it calls collected was collected. One that it calls unserved wasn't, and is on nobody's route. One that it calls assigned is with that truck, unless the truck has broken down.
 4. No crew takes the wrong kind of waste, carries more than its truck holds, or gets back to the depot late or loaded, counting its trips to the dump.
 5. No crew is held to a stale bid. It takes a street only if that still fits, and adds no more time than it bid.
-6. If the radio works, a street isn't left for tomorrow while a crew could fit it in.
+6. If the radio works, a street isn't left for tomorrow while a crew could fit it in. This doesn't cover a street that stops fitting while the auction runs. Rule 5 comes first, also on a slow radio, where a crew that's driving away may decline a street until it no longer fits.
 7. A revised route keeps the legs that are done or under way, and keeps the crew's other streets in their order.
 8. A truck has one unanswered award at most.
 9. After a breakdown, no crew that has yet to bid on a freed street is passed over for it until it has had the dispatcher's full patience.
@@ -23,11 +18,15 @@
 11. An error that names a street or the dumps as cut off is true of the map. A drive of over 48 hours counts as no way at all.
 
 ## Other rules
+- Weights and times are always the expected ones.
 - A crew finishes the leg that it's on, including the drive to it, before it changes course. One that's driving home reaches the depot first.
 - A crew bids before its shift begins, and after it has parked. It goes out again if there's time.
 - A street that's part done at a breakdown is auctioned whole. One that's finished in that very second counts as collected.
 - A breakdown before a shift frees the whole route. So one at 1 a.m. on a night shift has to be written `25:00`.
 - A broken truck is never repaired, its load stays on board, and its radio still works. The dispatcher learns of the breakdown only by that radio.
+- The cheapest street sells first, though another split might collect more.
+- Only the streets that the last winner was lowest on wait for its new bid, so the street next to the one that it won can go to a dearer crew.
+- A street isn't resold while its award is unanswered, even overnight. It's left for tomorrow if the award never arrived.
 - Equal bids go to the truck that's listed first, and then to the street that's listed first in the routes.
 - A truck that has refused a street isn't asked about it again, and no truck is asked to bid after its shift.
 - The dispatcher waits `retry_seconds` only to repeat itself. A truck that has answered its latest call is called again as soon as there's a reason.
@@ -37,5 +36,5 @@
   - A report that arrives while the truck owes no answer. One that arrives while it owes an answer neither lengthens the wait nor starts it again.
 - A shorter silence isn't held against a truck, unless it has answered nothing since the breakdown. Then its waits add up.
 - An outage loses a message that's either sent or due during it.
-- A scenario is refused if it has an unknown field or name, repeats a name, lists a street twice for one waste, or has a truck whose waste no dump takes.
+- A scenario is refused if it has an unknown field or name, repeats a name, lists a street twice for one waste, has a truck whose waste no dump takes, or has a bid life shorter than the radio's slowest round trip.
 - A scenario is refused for the first listed truck whose own route doesn't fit. The error names the first street on that route that it can't reach from its depot or come back from. Failing that, it names the dumps, if the truck has something to unload and that's so of every dump for its waste. Otherwise it blames the shift.
