@@ -21,7 +21,7 @@ data Document is Json {
 
 data StreetEntry { name: Name, from: Name, to: Name, drive_seconds: Seconds, one_way: Bool = false }
 data DumpEntry { name: Name, at: Name, wastes: List<Name>, unloading_seconds: Seconds }
-data PickupEntry { street: Name, kg: Kg, loading_seconds: Seconds }
+data PickupEntry { street: Name, kg: Kg, loading_seconds: Seconds, urgent: Bool = false }
 
 data Period { from: ClockText, until: ClockText } where from < until, "must end after it begins"
 
@@ -151,6 +151,7 @@ fn pickups_of(trucks: [TruckEntry], streets: [Street]) -> List<Pickup> {
         kg: stop.kg,
         loading_seconds: stop.loading_seconds,
         truck,
+        is_urgent: stop.urgent,
       })
     }
   }

@@ -41,6 +41,12 @@ fn complaint(good: Str, bad: Str) -> Text {
   "accepted"
 }
 
+test "a stop is urgent only if it says so" {
+  is_urgent = each(false, true)
+  scenario = parse(valid.replace(`"kg": 50`, "\"kg\": 50, \"urgent\": {is_urgent}"))
+  expect scenario.roster.pickups.map(pickup => pickup.is_urgent) == [false, is_urgent]
+}
+
 test "names have to be known, and used once" {
   expect complaint(`"Oak"`, `"Elm"`) == "two streets are named Elm"
   expect complaint(`"Bo"`, `"Ada"`) == "two trucks are named Ada"

@@ -16,7 +16,7 @@ pub fn describe(scenario: Scenario, fleet: Fleet, now: Time) -> Text {
   outcome = Outcome { roster: scenario.roster, breakdowns: scenario.breakdowns, fleet, now }
   var text = summary(fleet.dispatcher.ledger.statuses, now)
   for truck in 0..fleet.trucks.size { text += outcome.route(truck) }
-  text += outcome.streets() + outcome.unheard()
+  text += outcome.streets() + outcome.unheard() + outcome.urgent()
   text + if now < scenario.closing_time() { outcome.unserved() } else { outcome.left_over() }
 }
 
@@ -104,6 +104,30 @@ fn Outcome.news_about(self, id: PickupId, status: Status) -> Text? {
   if log.promised.has(id) { return "{@name(truck)} has accepted it" }
   if log.declined.has(award) { return "nobody has it, as {@name(truck)} declined it" }
   "nobody has it, as the award hasn't reached {@name(truck)}"
+}
+
+// This goes by the printed routes, whatever the dispatcher has heard.
+fn Outcome.urgent(self) -> Text {
+  var visits = Map<PickupId, Text>()
+  for id, truck in @fleet.trucks {
+    for i, leg in truck.itinerary() {
+      :collect(pickup, _) = leg.task else continue
+      if not @roster.pickups[pickup].is_urgent { continue }
+      time = clock.format(leg.end.time)
+      visits[pickup] = if i < truck.legs_done {
+        "done by {@name(id)} at {time}"
+      } else {
+        "planned by {@name(id)} for {time}"
+      }
+    }
+  }
+
+  rows = @pickup_rows((id, _) => {
+    if not @roster.pickups[id].is_urgent { return none }
+    some(visits.get(id) else "on nobody's route")
+  })
+
+  if rows.is_empty() { "" } else { section("Urgent streets", rows) }
 }
 
 fn Outcome.unserved(self) -> Text {

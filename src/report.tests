@@ -1,13 +1,13 @@
 import ./radio { Conditions, Outage }
-import ./roster { Crew }
-import ./samples { crew_until, pickup_on, straight_road }
+import ./roster { Crew, Pickup }
+import ./samples { crew_until, pickup_on, straight_road, urgent_on }
 
 // Ada breaks down at once, leaving block 3. If Bo can take it, his bid is heard at second 4, and
 // the award reaches him at second 6. His radio fails for good at `cut_at`.
-fn report_with(bo: Crew, cut_at: Time, until: Time) -> Text {
+fn report_with(bo: Crew, cut_at: Time, until: Time, left: Pickup = pickup_on(3)) -> Text {
   crews = [Crew { ..crew_until(3000), name: "Ada" }, Crew { ..bo, name: "Bo" }]
   scenario = Scenario {
-    roster: straight_road(crews, [pickup_on(3)]),
+    roster: straight_road(crews, [left]),
     breakdowns: [Breakdown { truck: 0, at: 0 }],
     conditions: Conditions { loss_percent: 0, repeat_percent: 0, max_delay_seconds: 1 },
     outages: [Outage { truck: 1, from: cut_at, until: 9000 }],
@@ -55,4 +55,18 @@ test "a street that nobody collected is left for tomorrow, though its award was 
   expect report_with(crew_until(3000), 6, 6600).ends_with(
     "Left for tomorrow\n  block 3  refuse  nobody has it, as the award hasn't reached Bo\n"
   )
+}
+
+test "an urgent street is shown as the routes have it, whatever the dispatcher has heard" {
+  (cut_at, until, visit, last_section) = each(
+    (8000, 1, "on nobody's route", "Unserved so far"),
+    (6, 6600, "on nobody's route", "Left for tomorrow"),
+    (7, 305, "planned by Bo for 00:05:06", "Unserved so far"),
+    (7, 306, "done by Bo at 00:05:06", "Unserved so far"),
+  )
+
+  sections = report_with(crew_until(3000), cut_at, until, urgent_on(3)).split_text("\n\n").list()
+  [heard, urgent, last] = sections.last_items(3) else panic("it has three sections")
+  expect heard.starts_with("What the dispatcher hasn't heard") and last.starts_with(last_section)
+  expect urgent == "Urgent streets\n  block 3  refuse  {visit}"
 }

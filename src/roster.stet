@@ -13,7 +13,14 @@ pub type Waste = Text
 
 // One kind of waste on one street. This is the unit that's auctioned, since a street can be on both
 // a refuse route and a recycling route. Loading takes time on top of driving the street.
-pub data Pickup { street: Street, waste: Waste, kg: Kg, loading_seconds: Seconds, truck: TruckId }
+pub data Pickup {
+  street: Street,
+  waste: Waste,
+  kg: Kg,
+  loading_seconds: Seconds,
+  truck: TruckId,
+  is_urgent: Bool = false,
+}
 
 pub data Dump { name: Text, at: Junction, wastes: List<Waste>, unloading_seconds: Seconds }
 

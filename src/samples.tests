@@ -13,6 +13,10 @@ pub fn pickup_on(n: Size, truck: Size = 0, kg: Size = 100, waste: Str = "refuse"
   Pickup { street: block(n), waste, kg, loading_seconds: 60, truck }
 }
 
+pub fn urgent_on(n: Size, truck: Size = 0) -> Pickup {
+  Pickup { ..pickup_on(n, truck), is_urgent: true }
+}
+
 pub fn crew_until(shift_end: Size, waste: Str = "refuse") -> Crew {
   Crew { name: "crew", waste, capacity_kg: 1000, depot: 0, shift_start: 0, shift_end }
 }
