@@ -132,7 +132,7 @@ fn Bidder.owes_answer(self, now: Time, pickups: [PickupId]) -> Bool {
 }
 
 // Whether the dispatcher has begun to wait for the truck, and hasn't given up.
-fn Bidder.is_within_patience(self, now: Time) -> Bool {
+pub fn Bidder.is_within_patience(self, now: Time) -> Bool {
   @owing_since is some(since) and @earlier_waits + (now - since) < @timing.patience_seconds
 }
 

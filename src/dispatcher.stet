@@ -3,6 +3,7 @@
 // Each waste has its own auction, which sells one pickup at a time, cheapest first. A winner has to
 // bid again before it wins more, since a street next to the one it won is now cheap and it has less
 // room. Meanwhile the pickups that it was lowest on are held back, and the others go on selling.
+// But no ordinary pickup is sold while an urgent one may still find a truck.
 import ./agreement { after_hearing }
 import ./bidder { Bidder }
 import ./clock { Seconds, Time }
@@ -115,6 +116,8 @@ pub fn Dispatcher.tick(edit self, now: Time) -> List<(TruckId, ToTruck)> {
 
   unserved = @ledger.unserved()
   lots = List.filled_by(@bidders.size, truck => @lots_for(truck, now, unserved))
+  urgent = unserved.filter(id => @roster.pickups[id].is_urgent)
+  urgent_lots = List.filled_by(@bidders.size, truck => @lots_for(truck, now, urgent))
   var messages = List<(TruckId, ToTruck)>()
   for truck, pickups in lots {
     if @message_for(truck, now, pickups) is some(message) { messages.push((truck, message)) }
@@ -125,7 +128,7 @@ pub fn Dispatcher.tick(edit self, now: Time) -> List<(TruckId, ToTruck)> {
     invariant every truck, heard in @bidders { heard.follows((old @bidders)[truck], now) }
     invariant @has_only_sold(old self, now)
 
-    if @winning_offer(@auctions[auction], now, lots) is some(offer) { @award(now, offer) }
+    if @next_sale(@auctions[auction], now, lots, urgent_lots) is some(offer) { @award(now, offer) }
   }
 
   messages
@@ -147,6 +150,29 @@ fn Dispatcher.message_for(edit self, truck: TruckId, now: Time, pickups: [Pickup
 
   if not heard.take_turn(now, pickups) { return none }
   if heard.award is some(award) { :award(award) } else { :call(Call { asked_at: now, pickups }) }
+}
+
+fn Dispatcher.next_sale(
+  self,
+  trucks: [TruckId],
+  now: Time,
+  lots: [List<PickupId>],
+  urgent_lots: [List<PickupId>],
+) -> Offer? {
+  if trucks.any(truck => @may_take_urgent(truck, now, urgent_lots[truck])) {
+    @winning_offer(trucks, now, urgent_lots)
+  } else {
+    @winning_offer(trucks, now, lots)
+  }
+}
+
+// Whether the truck has a fresh bid on one of these urgent pickups, or is being waited for to bid
+// on one or to answer an urgent award.
+fn Dispatcher.may_take_urgent(self, truck: TruckId, now: Time, urgent: [PickupId]) -> Bool {
+  heard = @bidders[truck]
+  if urgent.any(pickup => heard.price(now, pickup) is not none) { return true }
+  has_urgent_award = heard.award is some(award) and @roster.pickups[award.pickup].is_urgent
+  (has_urgent_award or not urgent.is_empty()) and heard.is_within_patience(now)
 }
 
 // The lowest fresh bid from these trucks that no awaited truck may beat. A tie goes to the truck,

@@ -1,6 +1,7 @@
 import ./planner { Quote }
 import ./protocol { Bids, Report }
-import ./samples { crew_until, pickup_on, straight_road }
+import ./roster { Pickup }
+import ./samples { crew_until, pickup_on, straight_road, urgent_on }
 
 fn call(asked_at: Size, pickups: [PickupId]) -> ToTruck { :call(Call { asked_at, pickups }) }
 
@@ -10,9 +11,9 @@ fn bids(asked_at: Size, first: Quote, second: Quote) -> ToDispatcher {
 }
 
 // Truck 0 has left pickups 0 and 1, and trucks 1 and 2 were called at time 0. Truck 3 takes glass.
-fn after_call() -> Dispatcher {
+fn after_call(second: Pickup = pickup_on(1)) -> Dispatcher {
   crews = [crew_until(9000), crew_until(9000), crew_until(9000), crew_until(9000, "glass")]
-  var office = Dispatcher(straight_road(crews, [pickup_on(0), pickup_on(1)]), Timing {})
+  var office = Dispatcher(straight_road(crews, [pickup_on(0), second]), Timing {})
   expect office.tick(0).is_empty()
   expect office.receive(0, 0, :report(Report { collected: [], is_broken: true })) == :noted(1)
   expect office.tick(0) == [(1, call(0, [0, 1])), (2, call(0, [0, 1]))]
@@ -281,4 +282,54 @@ test "a report that settles an award restores patience if no bid is needed" {
   _ = office.tick(200)
   _ = office.receive(201, 1, :bids(Bids { asked_at: 200, quotes: [(0, :price(900))] }))
   expect time_of_sale(edit office, 201, 0) == 260
+}
+
+// Pickup 1 is urgent, and has gone to truck 2 at time 1, though pickup 0 was cheaper.
+fn after_urgent_award() -> Dispatcher {
+  var office = after_call(urgent_on(1))
+  _ = office.receive(1, 1, bids(0, :price(10), :price(400)))
+  _ = office.receive(1, 2, bids(0, :price(20), :price(100)))
+  _ = office.tick(1)
+  expect office.ledger.statuses == [:unserved, :awaiting(2, won)]
+  office
+}
+
+test "an unanswered urgent award holds up an ordinary pickup for a minute" {
+  var office = after_urgent_award()
+  expect time_of_sale(edit office, 2, 0) == 62
+}
+
+test "an ordinary pickup is sold once the urgent one is accepted, but not if it's declined" {
+  var office = after_urgent_award()
+  _ = office.tick(2)
+  is_accepted = each(false, true)
+  _ = office.receive(4, 2, if is_accepted { :accepted(won) } else { :declined(won) })
+  _ = office.tick(4)
+  expect office.ledger.unserved() == if is_accepted { [] } else { [0, 1] }
+}
+
+test "an urgent pickup that every truck has refused holds up nothing" {
+  var office = after_call(urgent_on(1))
+  for truck in [1, 2] {
+    _ = office.receive(1, truck, bids(0, :price(10), :refusal(:no_time)))
+  }
+
+  expect time_of_sale(edit office, 1, 0) == 1
+}
+
+test "a truck that owes a bid on an urgent pickup holds up an ordinary one for a minute" {
+  var office = after_call(urgent_on(1))
+  _ = office.receive(1, 1, bids(0, :price(10), :refusal(:no_time)))
+  _ = office.receive(0, 2, :bids(Bids { asked_at: 0, quotes: [(0, :price(20))] }))
+  expect time_of_sale(edit office, 1, 0) == 60
+}
+
+test "an urgent pickup doesn't hold up another waste" {
+  crews = [crew_until(9000), crew_until(9000), crew_until(9000, "glass"), crew_until(9000, "glass")]
+  day = straight_road(crews, [urgent_on(0), pickup_on(1, truck: 2, waste: "glass")])
+  var office = Dispatcher(day, Timing {})
+  for truck in [0, 2] { _ = office.receive(0, truck, breakdown) }
+  _ = office.tick(0)
+  _ = office.receive(1, 3, :bids(Bids { asked_at: 0, quotes: [(1, :price(10))] }))
+  expect time_of_sale(edit office, 1, 1) == 1
 }

@@ -92,6 +92,14 @@ test "a silent crew that has since reported is waited for after a decline" with 
   with_tool(() => expect_day("late_decline"))
 }
 
+test "an urgent street is sold ahead of a cheaper one" with scenarios {
+  with_tool(() => expect_day("urgent_first"))
+}
+
+test "a dead radio doesn't let an urgent street hold up the others for long" with scenarios {
+  with_tool(() => expect_day("urgent_dead_radio", "- --until 06:07"))
+}
+
 // The village, with a street that joins no other.
 fn village_and_isle() -> Text {
   isle = `{"name": "Isle Rd", "from": "Pier", "to": "Point", "drive_seconds": 60}`
