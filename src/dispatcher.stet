@@ -138,8 +138,11 @@ pub fn Dispatcher.tick(edit self, now: Time) -> List<(TruckId, ToTruck)> {
 fn Dispatcher.lots_for(self, truck: TruckId, now: Time, unserved: [PickupId]) -> List<PickupId> {
   crew = @roster.crews[truck]
   heard = @bidders[truck]
-  if heard.is_broken or now > crew.shift_end { return [] }
-  unserved.filter(id => not heard.refusals.has(id) and @roster.pickups[id].waste == crew.waste)
+  if heard.is_broken or now > crew.latest_finish() { return [] }
+  unserved.filter(id => {
+    pickup = @roster.pickups[id]
+    not heard.refusals.has(id) and pickup.waste == crew.waste and now <= crew.deadline_for(pickup)
+  })
 }
 
 fn Dispatcher.message_for(edit self, truck: TruckId, now: Time, pickups: [PickupId]) -> ToTruck? {

@@ -1,7 +1,7 @@
 import ./planner { Quote }
 import ./protocol { Bids, Report }
 import ./roster { Pickup }
-import ./samples { crew_until, pickup_on, straight_road, urgent_on }
+import ./samples { crew_until, crew_with_overtime, pickup_on, straight_road, urgent_on }
 
 fn call(asked_at: Size, pickups: [PickupId]) -> ToTruck { :call(Call { asked_at, pickups }) }
 
@@ -192,6 +192,15 @@ test "a truck isn't asked again after it refuses, or after its shift" {
   _ = office.receive(1, 1, bids(0, :refusal(:no_time), :refusal(:too_heavy)))
   expect office.tick(8000) == [(2, call(8000, [0, 1]))]
   expect office.tick(9001).is_empty() and office.ledger.unserved() == [0, 1]
+}
+
+test "after its shift, a truck is called about urgent pickups only, until its overtime ends" {
+  crews = [crew_until(9000), crew_with_overtime(100, 200)]
+  var office = Dispatcher(straight_road(crews, [pickup_on(0), urgent_on(1)]), Timing {})
+  _ = office.receive(0, 0, breakdown)
+  expect office.tick(100) == [(1, call(100, [0, 1]))]
+  expect office.tick(200) == [(1, call(200, [1]))]
+  expect office.tick(300).is_empty()
 }
 
 const breakdown = ToDispatcher.report(Report { collected: [], is_broken: true })

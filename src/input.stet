@@ -31,6 +31,7 @@ data TruckEntry {
   capacity_kg: Kg,
   depot: Name,
   shift: Period,
+  overtime_until: ClockText? = none,
   route: List<PickupEntry>,
   breaks_down_at: ClockText? = none,
   radio_outages: List<Period> = [],
@@ -121,13 +122,20 @@ fn crew_of(entry: TruckEntry, junctions: Names, dumps: [Dump]) -> Crew {
     fail Invalid { message: "no dump takes {entry.waste}, which {entry.name} carries" }
   }
 
+  shift_end = time_of(entry.shift.until)
+  overtime_until = entry.overtime_until.map(text => time_of(text))
+  if overtime_until is some(time) and time < shift_end {
+    fail Invalid { message: "{entry.name}'s overtime ends before its shift does" }
+  }
+
   Crew {
     name: entry.name,
     waste: entry.waste,
     capacity_kg: entry.capacity_kg,
     depot: junctions.position(entry.depot),
     shift_start: time_of(entry.shift.from),
-    shift_end: time_of(entry.shift.until),
+    shift_end,
+    overtime_until,
   }
 }
 

@@ -60,6 +60,16 @@ test "names have to be known, and used once" {
 expect complaint(`"kg": 50`, `"kg": 500`) == "accepted"
 expect complaint(`"kg": 50`, `"kg": 501`) == "Elm weighs more than Bo can carry"
 
+test "overtime may end with the shift, but not before it" {
+  (until, answer) = each(
+    ("08:00", "accepted"),
+    ("07:59", "Bo's overtime ends before its shift does"),
+    ("48:00", `"trucks[1].overtime_until": must be a time from 00:00 to 47:59`),
+  )
+
+  expect complaint(`"depot": "b"`, "\"depot\": \"b\", \"overtime_until\": \"{until}\"") == answer
+}
+
 test "a bid has to last for a round trip on the radio" {
   expect complaint(`"retry_seconds": 7`, `"bid_life_seconds": 10`) == "accepted"
   expect complaint(`"retry_seconds": 7`, `"bid_life_seconds": 9`)

@@ -16,7 +16,7 @@ data Options {
   scenario: cli.FileOrDash,  // the streets, trucks and breakdowns, as JSON
   seed: Int?,                // use this seed for the radio's luck
   loss: Percent?,            // lose this percentage of messages
-  until: ClockText?,         // stop at this time, and not an hour after the last shift
+  until: ClockText?,         // stop at this time, and not an hour after the last shift or overtime
   trace: Bool,               // print each radio message first
 }
 

@@ -100,6 +100,22 @@ test "a dead radio doesn't let an urgent street hold up the others for long" wit
   with_tool(() => expect_day("urgent_dead_radio", "- --until 06:07"))
 }
 
+test "overtime is used for an urgent street that fits it, and for nothing else" with scenarios {
+  name = each("overtime", "overtime_too_short")
+  with_tool(() => expect_day(name))
+}
+
+test "a crew takes a second urgent street after its shift" with scenarios {
+  with_tool(() => expect_day("call_after_shift"))
+}
+
+test "a truck's own route has to fit without overtime, though it's urgent" with scenarios {
+  with_tool(() => {
+    expect run_command("-", input: day_file("own_route_overtime.json"))
+      == refused(1, "Cy can't drive its own route, unload and park within its shift")
+  })
+}
+
 // The village, with a street that joins no other.
 fn village_and_isle() -> Text {
   isle = `{"name": "Isle Rd", "from": "Pier", "to": "Point", "drive_seconds": 60}`

@@ -136,8 +136,9 @@ fn ways_home(route: Route, order: [PickupId]) -> List<List<Way>> {
   gaps
 }
 
-// The route that works `order` soonest after what it's committed to, or none if that doesn't fit.
-fn quickest(route: Route, now: Time, order: [PickupId]) -> Route? {
+// The route that works `order` soonest after what it's committed to, or none if that doesn't have
+// the crew parked by the deadline.
+fn quickest(route: Route, now: Time, order: [PickupId], deadline: Time) -> Route? {
   claim if result is some(revised) {
     revised.carries_on(route, now) and pickups_on(revised.legs) == route.pickups_begun(now) + order
   }
@@ -160,7 +161,10 @@ fn quickest(route: Route, now: Time, order: [PickupId]) -> Route? {
         at = route.roster.dumps[id].at
         load_kg = 0
       }
-      :park => return route.revised(now, tasks)
+      :park => {
+        revised = try route.revised(now, tasks)
+        return if revised.finish(now) <= deadline { revised } else { none }
+      }
     }
   }
 }
@@ -178,7 +182,8 @@ fn next_task(route: Route, ways: [Way], at: Junction, load_kg: Int) -> Task? {
   best.task
 }
 
-// The route that a truck starts the day with, or none if its own pickups don't fit.
+// The route that a truck starts the day with, or none if its own pickups don't fit its shift.
+// They never get overtime, even if they're urgent.
 pub fn first_route(roster: Frozen<Roster>, truck: TruckId) -> Route? {
   claim if result is some(first) {
     identical(first.roster, roster)
@@ -186,7 +191,8 @@ pub fn first_route(roster: Frozen<Roster>, truck: TruckId) -> Route? {
       and pickups_on(first.legs) == roster.own_pickups(truck)
   }
 
-  quickest(Route(roster, roster.crews[truck]), 0, roster.own_pickups(truck))
+  crew = roster.crews[truck]
+  quickest(Route(roster, crew), 0, roster.own_pickups(truck), crew.shift_end)
 }
 
 // Prices extra pickups for one route at one moment.
@@ -224,7 +230,8 @@ pub fn Planner.route_with(self, id: PickupId) -> Route? {
   slot = @best_slot(id) catch Refusal(_) { return none }
   var order = copy @order
   order.insert(slot.gap, id)
-  quickest(@route, @now, order) else panic("a pickup that has a slot fits")
+  deadline = @route.crew.deadline_for(@route.roster.pickups[id])
+  quickest(@route, @now, order, deadline) else panic("a pickup that has a slot fits")
 }
 
 // A gap for a pickup, and when the truck would then park.
@@ -237,7 +244,7 @@ fn Planner.best_slot(self, id: PickupId) -> Slot {
 
   map = @route.roster.city
   room_kg = @route.crew.capacity_kg - pickup.kg
-  var best: Slot? = none, to_beat = @route.crew.shift_end + 1
+  var best: Slot? = none, to_beat = @route.crew.deadline_for(pickup) + 1
   for pass in pickup.street.passes() {
     for index, gap in @gaps {
       for out in gap.out {

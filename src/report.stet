@@ -5,7 +5,7 @@ import ./clock { Time }
 import ./fleet { Fleet }
 import ./ledger { Status }
 import ./roster { PickupId, Roster, TruckId }
-import ./route { Leg }
+import ./route { Leg, overtime_on }
 import ./simulation { Breakdown, Scenario }
 
 data Outcome { roster: read Roster, breakdowns: [Breakdown], fleet: read Fleet, now: Time }
@@ -16,7 +16,7 @@ pub fn describe(scenario: Scenario, fleet: Fleet, now: Time) -> Text {
   outcome = Outcome { roster: scenario.roster, breakdowns: scenario.breakdowns, fleet, now }
   var text = summary(fleet.dispatcher.ledger.statuses, now)
   for truck in 0..fleet.trucks.size { text += outcome.route(truck) }
-  text += outcome.streets() + outcome.unheard() + outcome.urgent()
+  text += outcome.streets() + outcome.unheard() + outcome.urgent() + outcome.overtime()
   text + if now < scenario.closing_time() { outcome.unserved() } else { outcome.left_over() }
 }
 
@@ -130,6 +130,17 @@ fn Outcome.urgent(self) -> Text {
   if rows.is_empty() { "" } else { section("Urgent streets", rows) }
 }
 
+fn Outcome.overtime(self) -> Text {
+  if @roster.crews.all(crew => crew.overtime_until is none) { return "" }
+  var rows = List<Row>()
+  for id, truck in @fleet.trucks {
+    length = overtime_on(truck.itinerary(), truck.route.crew)
+    if length > 0 { rows.push([@name(id), clock.format_length(length)]) }
+  }
+
+  section("Overtime", rows)
+}
+
 fn Outcome.unserved(self) -> Text {
   rows =
     @pickup_rows((id, status) => if status is :unserved { some(@why_unserved(id)) } else { none })
@@ -141,7 +152,7 @@ fn Outcome.left_over(self) -> Text {
   rows = @pickup_rows((id, status) => {
     truck = status.truck() else return some(@why_unserved(id))
     if @fleet.trucks[truck].logbook.collected.has(id) { return none }
-    some(@news_about(id, status) else panic("a working truck ends its route within its shift"))
+    some(@news_about(id, status) else panic("a working truck parks before closing time"))
   })
 
   section("Left for tomorrow", rows)

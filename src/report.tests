@@ -1,6 +1,6 @@
 import ./radio { Conditions, Outage }
 import ./roster { Crew, Pickup }
-import ./samples { crew_until, pickup_on, straight_road, urgent_on }
+import ./samples { crew_until, crew_with_overtime, pickup_on, straight_road, urgent_on }
 
 // Ada breaks down at once, leaving block 3. If Bo can take it, his bid is heard at second 4, and
 // the award reaches him at second 6. His radio fails for good at `cut_at`.
@@ -69,4 +69,29 @@ test "an urgent street is shown as the routes have it, whatever the dispatcher h
   [heard, urgent, last] = sections.last_items(3) else panic("it has three sections")
   expect heard.starts_with("What the dispatcher hasn't heard") and last.starts_with(last_section)
   expect urgent == "Urgent streets\n  block 3  refuse  {visit}"
+}
+
+// Bo sets out at second 6, finishes block 3 at 306, and parks at 646.
+test "overtime is shown whether it's done or planned, and ends with a broken truck's last leg" {
+  (breaks_at, until, overtime) = each(
+    (9000, 60, "Bo  9m06s"),
+    (9000, 7000, "Bo  9m06s"),
+    (400, 7000, "Bo  3m26s"),
+    (305, 7000, "none"),
+  )
+
+  crews = [crew_until(3000), Crew { ..crew_with_overtime(100, 900), name: "Bo" }]
+  scenario = Scenario {
+    roster: straight_road(crews, [urgent_on(3)]),
+    breakdowns: [Breakdown { truck: 0, at: 0 }, Breakdown { truck: 1, at: breaks_at }],
+    conditions: Conditions { loss_percent: 0, repeat_percent: 0, max_delay_seconds: 1 },
+  }
+
+  text = describe(scenario, simulation.run(scenario, until, _ => {}), until)
+  expect text.contains("\n\nOvertime\n  {overtime}\n\n")
+}
+
+test "the overtime section is there if a truck has the field, even if that allows none" {
+  expect report_with(crew_with_overtime(3000, 3000), 8000, 6600)
+    .ends_with("by Bo\n\nOvertime\n  none\n\nLeft for tomorrow\n  none\n")
 }

@@ -32,7 +32,19 @@ pub data Crew {
   depot: Junction,
   shift_start: Time,
   shift_end: Time,
+  overtime_until: Time? = none,
 }
+
+// The latest that the crew may ever park.
+pub fn Crew.latest_finish(self) -> Time { @overtime_until else @shift_end }
+
+// When the crew has to be parked by, if it's to take this pickup from another truck.
+pub fn Crew.deadline_for(self, pickup: Pickup) -> Time {
+  if pickup.is_urgent { @latest_finish() } else { @shift_end }
+}
+
+// The crew's overtime if it works until `finish`.
+pub fn Crew.overtime_at(self, finish: Time) -> Seconds { max(finish - @shift_end, 0) }
 
 pub data Roster { city: City, dumps: List<Dump>, crews: List<Crew>, pickups: List<Pickup> }
 

@@ -1,7 +1,7 @@
 // One truck's whole day, past and future. A Route that breaks the crew's limits can't be made, so
 // the planner is free to propose anything.
 import ./city { Junction, Pass }
-import ./clock { Time }
+import ./clock { Seconds, Time }
 import ./roster { Crew, DumpId, Kg, PickupId, Roster }
 
 pub type Task = collect(PickupId, Pass) | unload(DumpId) | park
@@ -21,6 +21,11 @@ pub spec fn Task.pickups(self) -> List<PickupId> {
 // What these legs collect, in order.
 pub spec fn pickups_on(legs: [Leg]) -> List<PickupId> { legs.flat_map(leg => leg.task.pickups()) }
 
+// How long after the crew's shift the last of these legs ends.
+pub fn overtime_on(legs: [Leg], crew: Crew) -> Seconds {
+  if legs.last() is some(leg) { crew.overtime_at(leg.end.time) } else { 0 }
+}
+
 pub type Route {
   pub readonly roster: Frozen<Roster>,
   pub readonly crew: Crew,
@@ -30,9 +35,9 @@ pub type Route {
   claim every i, leg in @legs {
     is_possible(@roster, @crew, position_after(@crew, @legs, i), leg)
   }
-  // The truck is never overloaded, or out after its shift.
+  // The truck is never overloaded, or out after its shift and any overtime.
   claim every leg in @legs {
-    leg.end.load_kg <= @crew.capacity_kg and leg.end.time <= @crew.shift_end
+    leg.end.load_kg <= @crew.capacity_kg and leg.end.time <= @crew.latest_finish()
   }
   // It ends the day at its depot, and empty.
   claim if @legs.last() is some(leg) { leg.end.at == @crew.depot and leg.end.load_kg == 0 }
@@ -186,7 +191,7 @@ fn Route.leg_for(self, task: Task, before: Position, now: Time) -> Leg? {
   work = try @work_for(task, before.load_kg)
   start = max(before.time, now)
   time = start + (try @roster.city.drive(before.at, work.entry)) + work.seconds
-  if work.load_kg > @crew.capacity_kg or time > @crew.shift_end { return none }
+  if work.load_kg > @crew.capacity_kg or time > @crew.latest_finish() { return none }
   Leg { task, start, end: Position { at: work.exit, time, load_kg: work.load_kg } }
 }
 

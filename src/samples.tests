@@ -21,6 +21,10 @@ pub fn crew_until(shift_end: Size, waste: Str = "refuse") -> Crew {
   Crew { name: "crew", waste, capacity_kg: 1000, depot: 0, shift_start: 0, shift_end }
 }
 
+pub fn crew_with_overtime(shift_end: Size, overtime_until: Size) -> Crew {
+  Crew { ..crew_until(shift_end), overtime_until }
+}
+
 // One straight road, through junctions 0 to 6. The depot is at 0, and so is dump 0, which takes
 // refuse in 100 seconds. Dump 1 is at 6, and only takes glass.
 pub fn straight_road(crews: [Crew], pickups: [Pickup]) -> Frozen<Roster> {

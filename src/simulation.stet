@@ -18,9 +18,9 @@ pub data Scenario {
 
 pub data Transmission { sent_at: Time, packet: read Packet, arrivals: List<Time> }
 
-// The dispatcher stays for an hour after the last shift, to hear late reports.
+// The dispatcher stays for an hour after the last shift or overtime, to hear late reports.
 pub fn Scenario.closing_time(self) -> Time {
-  (@roster.crews.map(crew => crew.shift_end).max() else 0) + 3600
+  (@roster.crews.map(crew => crew.latest_finish()).max() else 0) + 3600
 }
 
 // Returns the fleet as it is at `until`. `listen` overhears each packet as it's sent.

@@ -1,4 +1,4 @@
-import ./samples { crew_until, pickup_on, straight_road }
+import ./samples { crew_until, crew_with_overtime, pickup_on, straight_road, urgent_on }
 
 // Its own pickup, 0, leaves room for one of pickups 1 and 2 before the dump. Pickup 3 is glass.
 fn truck_until(shift_end: Size) -> Truck {
@@ -58,6 +58,27 @@ test "a late copy of a declined award is declined, though it would fit by now" {
   expect truck.receive(0, :award(Award { number: 2, pickup: 1, price: 900 })) is some(:accepted(_))
   expect truck.receive(0, :award(cheap)) == :declined(cheap)
   expect truck.receive(0, :award(Award { ..cheap, number: 3 })) is some(:accepted(_))
+}
+
+// Its own pickup, 0, has it parked at 280. Pickups 1 and 2 would each add 180 seconds to that, and
+// only pickup 1 is urgent.
+fn truck_with_overtime(shift_end: Size, overtime_until: Size) -> Truck {
+  pickups = [pickup_on(0), urgent_on(1, truck: 1), pickup_on(1, truck: 1)]
+  day = straight_road([crew_with_overtime(shift_end, overtime_until)], pickups)
+  Truck.of(day, 0, Timing {}) else panic("fits")
+}
+
+test "an urgent pickup has to fit the overtime to the second, and an ordinary one the shift" {
+  until = each(459, 460)
+  var truck = truck_with_overtime(400, until)
+  expect truck.receive(0, :award(second)) == :declined(second)
+  expect (truck.receive(0, :award(first)) == :accepted(first)) == (until == 460)
+}
+
+test "a crew that's going into overtime takes no ordinary pickup" {
+  var truck = truck_with_overtime(400, 9000)
+  expect truck.receive(0, :award(first)) == :accepted(first)
+  expect truck.receive(0, :award(second)) == :declined(second)
 }
 
 test "news is repeated until that news is noted" {
