@@ -1,6 +1,6 @@
 // What the dispatcher has heard from one truck, and what it still needs to hear.
-import ./clock { Seconds, Time }
-import ./planner { Refusal }
+import ./clock { Time }
+import ./planner { Price, Refusal }
 import ./protocol { Award, Bids, Timing }
 import ./roster { PickupId }
 
@@ -9,7 +9,7 @@ pub type Bidder {
   pub readonly award: Award? = none,  // the one that it hasn't answered yet
   // A refusal never goes stale, since a truck only gains work and loses time.
   pub readonly refusals: Map<PickupId, Refusal> = Map(),
-  prices: Map<PickupId, Seconds> = Map(),
+  prices: Map<PickupId, Price> = Map(),
   must_bid_again: Bool = true,  // it hasn't bid yet, or not since its last award
   priced_at: Time = 0,          // prices from any earlier call are out of date
   after_calls: Time = 0,        // later than every call that it has been sent
@@ -72,7 +72,7 @@ pub fn Bidder.hear_bids(edit self, now: Time, bids: Bids) {
 
   for (pickup, quote) in bids.quotes {
     match quote {
-      :price(seconds) => if is_current { @prices[pickup] = seconds }
+      :price(price) => if is_current { @prices[pickup] = price }
       :refusal(refusal) => @refusals[pickup] = refusal
     }
   }
@@ -117,7 +117,7 @@ fn Bidder.is_stale(self, now: Time) -> Bool {
 }
 
 // The truck's price for a pickup, unless it's stale.
-pub fn Bidder.price(self, now: Time, pickup: PickupId) -> Seconds? {
+pub fn Bidder.price(self, now: Time, pickup: PickupId) -> Price? {
   if @is_stale(now) { return none }
   @prices.get(pickup)
 }
@@ -143,7 +143,7 @@ pub fn Bidder.is_worth_waiting_for(self, now: Time, pickups: [PickupId]) -> Bool
 
 // Whether the truck's next bid may win against `price`, to judge by its last one. Only a winner
 // holds up a tie, or trucks with equal bids could wait for each other as those expired in turn.
-pub fn Bidder.may_beat(self, pickup: PickupId, price: Seconds) -> Bool {
+pub fn Bidder.may_beat(self, pickup: PickupId, price: Price) -> Bool {
   last = @prices.get(pickup) else return not @refusals.has(pickup)
   last < price or (last == price and @must_bid_again)
 }

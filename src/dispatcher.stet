@@ -6,8 +6,9 @@
 // But no ordinary pickup is sold while an urgent one may still find a truck.
 import ./agreement { after_hearing }
 import ./bidder { Bidder }
-import ./clock { Seconds, Time }
+import ./clock { Time }
 import ./ledger { Ledger }
+import ./planner { Price }
 import ./protocol { Award, Call, Report, Timing, ToDispatcher, ToTruck }
 import ./roster { PickupId, Roster, TruckId }
 
@@ -29,7 +30,7 @@ pub type Dispatcher {
     }
   }
 
-data Offer { truck: TruckId, pickup: PickupId, price: Seconds }
+data Offer { truck: TruckId, pickup: PickupId, price: Price }
 
 pub fn Dispatcher.new(roster: Frozen<Roster>, timing: Timing) -> Dispatcher {
   var by_waste = Map<Text, List<TruckId>>()

@@ -20,15 +20,15 @@ fn after_call(second: Pickup = pickup_on(1)) -> Dispatcher {
   office
 }
 
-const won = Award { number: 1, pickup: 1, price: 100 }
+const won = Award { number: 1, pickup: 1, price: Price(100) }
 
 // Both trucks have bid, and truck 2 was sent its award at time 3.
 fn after_award() -> Dispatcher {
   var office = after_call()
-  _ = office.receive(1, 1, bids(0, :price(300), :price(400)))
+  _ = office.receive(1, 1, bids(0, :price(Price(300)), :price(Price(400))))
   expect office.tick(1).is_empty() and office.ledger.unserved() == [0, 1]
 
-  _ = office.receive(2, 2, bids(0, :price(200), :price(100)))
+  _ = office.receive(2, 2, bids(0, :price(Price(200)), :price(Price(100))))
   expect office.tick(2).is_empty()
   expect office.tick(3) == [(2, :award(won))]
   office
@@ -39,46 +39,46 @@ test "a winner bids again before the next sale, and its old bids don't count" {
   _ = office.receive(5, 2, :accepted(won))
   expect office.tick(5) == [(2, call(5, [0]))]
 
-  _ = office.receive(6, 2, bids(0, :price(200), :price(100)))
+  _ = office.receive(6, 2, bids(0, :price(Price(200)), :price(Price(100))))
   expect office.tick(6).is_empty() and office.ledger.unserved() == [0]
 
-  _ = office.receive(7, 2, :bids(Bids { asked_at: 5, quotes: [(0, :price(301))] }))
+  _ = office.receive(7, 2, :bids(Bids { asked_at: 5, quotes: [(0, :price(Price(301)))] }))
   _ = office.tick(7)
-  expect office.tick(8) == [(1, :award(Award { number: 2, pickup: 0, price: 300 }))]
+  expect office.tick(8) == [(1, :award(Award { number: 2, pickup: 0, price: Price(300) }))]
 }
 
 test "a bid from before a win doesn't count, even if the win took no time" {
   var office = after_call()
-  _ = office.receive(0, 1, bids(0, :price(300), :price(400)))
-  _ = office.receive(0, 2, bids(0, :price(200), :price(100)))
+  _ = office.receive(0, 1, bids(0, :price(Price(300)), :price(Price(400))))
+  _ = office.receive(0, 2, bids(0, :price(Price(200)), :price(Price(100))))
   _ = office.tick(0)
   _ = office.receive(0, 2, :accepted(won))
   _ = office.tick(0)
 
-  _ = office.receive(0, 2, bids(0, :price(200), :price(100)))
+  _ = office.receive(0, 2, bids(0, :price(Price(200)), :price(Price(100))))
   _ = office.tick(0)
   expect office.ledger.statuses == [:unserved, :assigned(2)]
 }
 
 test "while a winner is awaited, a pickup that another truck bid less for is sold" {
   var office = after_call()
-  _ = office.receive(1, 1, bids(0, :price(199), :price(400)))
-  _ = office.receive(1, 2, bids(0, :price(200), :price(100)))
+  _ = office.receive(1, 1, bids(0, :price(Price(199)), :price(Price(400))))
+  _ = office.receive(1, 2, bids(0, :price(Price(200)), :price(Price(100))))
   for now in 1..=2 { _ = office.tick(now) }
   expect office.ledger.statuses is [:awaiting(1, _), :awaiting(2, _)]
 }
 
 test "while a winner is awaited, a pickup that it refused is sold" {
   var office = after_call()
-  _ = office.receive(1, 1, bids(0, :price(300), :price(400)))
-  _ = office.receive(1, 2, bids(0, :refusal(:too_heavy), :price(100)))
+  _ = office.receive(1, 1, bids(0, :price(Price(300)), :price(Price(400))))
+  _ = office.receive(1, 2, bids(0, :refusal(:too_heavy), :price(Price(100))))
   for now in 1..=2 { _ = office.tick(now) }
   expect office.ledger.statuses is [:awaiting(1, _), :awaiting(2, _)]
 }
 
 test "a truck that bids while its award is unanswered wins nothing more" {
   var office = after_award()
-  _ = office.receive(4, 2, bids(3, :price(1), :price(1)))
+  _ = office.receive(4, 2, bids(3, :price(Price(1)), :price(Price(1))))
   for now in 4..100 { _ = office.tick(now) }
   expect office.ledger.statuses is [:awaiting(1, _), :awaiting(2, _)]
 }
@@ -97,12 +97,12 @@ test "an unanswered award is repeated and never resold, while the rest are sold"
 
   expect repeats == 1000
   expect office.ledger.statuses
-    == [:awaiting(1, Award { number: 2, pickup: 0, price: 300 }), :awaiting(2, won)]
+    == [:awaiting(1, Award { number: 2, pickup: 0, price: Price(300) }), :awaiting(2, won)]
 }
 
 test "a silent truck is asked again, and holds up the sale for a minute" {
   var office = after_call()
-  _ = office.receive(9, 1, bids(0, :price(300), :price(400)))
+  _ = office.receive(9, 1, bids(0, :price(Price(300)), :price(Price(400))))
   expect office.tick(9).is_empty() and office.tick(10) == [(2, call(10, [0, 1]))]
 
   _ = office.tick(59)
@@ -113,16 +113,16 @@ test "a silent truck is asked again, and holds up the sale for a minute" {
 
 test "a silent truck holds up one sale, and not the next auction too" {
   var office = after_call()
-  _ = office.receive(60, 1, bids(0, :price(200), :price(100)))
+  _ = office.receive(60, 1, bids(0, :price(Price(200)), :price(Price(100))))
   _ = office.tick(60)
   _ = office.receive(61, 1, :accepted(won))
 
   // Truck 1 wins the last pickup, and declines it after a second in which nothing is for sale.
   for (number, now) in [(2, 61), (3, 64)] {
     _ = office.tick(now)
-    _ = office.receive(now + 1, 1, :bids(Bids { asked_at: now, quotes: [(0, :price(50))] }))
+    _ = office.receive(now + 1, 1, :bids(Bids { asked_at: now, quotes: [(0, :price(Price(50)))] }))
     _ = office.tick(now + 1)
-    award = Award { number, pickup: 0, price: 50 }
+    award = Award { number, pickup: 0, price: Price(50) }
     expect office.tick(now + 2) == [(1, :award(award))]
     _ = office.receive(now + 3, 1, :declined(award))
   }
@@ -130,18 +130,18 @@ test "a silent truck holds up one sale, and not the next auction too" {
 
 test "a truck that missed one call as an auction ended is still waited for in the next" {
   var office = after_call()
-  _ = office.receive(1, 1, bids(0, :price(100), :price(400)))
-  _ = office.receive(1, 2, bids(0, :price(300), :price(350)))
+  _ = office.receive(1, 1, bids(0, :price(Price(100)), :price(Price(400))))
+  _ = office.receive(1, 2, bids(0, :price(Price(300)), :price(Price(350))))
   _ = office.tick(1)
-  _ = office.receive(2, 1, :accepted(Award { number: 1, pickup: 0, price: 100 }))
+  _ = office.receive(2, 1, :accepted(Award { number: 1, pickup: 0, price: Price(100) }))
 
   // This call is lost, and isn't repeated, since the last pickup is sold without it.
   expect office.tick(2) == [(1, call(2, [1]))]
   _ = office.tick(3)
-  _ = office.receive(200, 2, :declined(Award { number: 2, pickup: 1, price: 350 }))
+  _ = office.receive(200, 2, :declined(Award { number: 2, pickup: 1, price: Price(350) }))
 
   _ = office.tick(200)
-  _ = office.receive(201, 2, :bids(Bids { asked_at: 200, quotes: [(1, :price(900))] }))
+  _ = office.receive(201, 2, :bids(Bids { asked_at: 200, quotes: [(1, :price(Price(900)))] }))
   _ = office.tick(259)
   expect office.ledger.unserved() == [1]
   _ = office.tick(260)
@@ -152,13 +152,13 @@ test "only an answer to its latest call has a truck called again early" {
   var office = after_call()
   _ = office.tick(10)
   asked_at = each(0, 10)
-  _ = office.receive(12, 1, :bids(Bids { asked_at, quotes: [(0, :price(300))] }))
+  _ = office.receive(12, 1, :bids(Bids { asked_at, quotes: [(0, :price(Price(300)))] }))
   expect office.tick(12).has((1, call(12, [0, 1]))) == (asked_at == 10)
 }
 
 test "a bid wins nothing once it's over ten minutes old, and is asked for again" {
   var office = after_call()
-  _ = office.receive(1, 1, bids(0, :price(300), :price(400)))
+  _ = office.receive(1, 1, bids(0, :price(Price(300)), :price(Price(400))))
   now = each(600, 601)
   expect office.tick(now).has((1, call(now, [0, 1])))
   expect office.ledger.unserved().size == if now == 600 { 1 } else { 2 }
@@ -167,10 +167,10 @@ test "a bid wins nothing once it's over ten minutes old, and is asked for again"
 test "a bid that expires during the auction holds up a dearer one for a minute, but not a tie" {
   var office = after_call()
   expired = each(299, 300)
-  _ = office.receive(1, 1, bids(0, :price(expired), :refusal(:no_time)))
+  _ = office.receive(1, 1, bids(0, :price(Price(expired)), :refusal(:no_time)))
   for now in [1, 601] { _ = office.tick(now) }
 
-  _ = office.receive(602, 2, bids(601, :price(300), :refusal(:no_time)))
+  _ = office.receive(602, 2, bids(601, :price(Price(300)), :refusal(:no_time)))
   _ = office.tick(660)
   expect office.ledger.unserved().has(0) == (expired < 300)
   _ = office.tick(661)
@@ -180,7 +180,7 @@ test "a bid that expires during the auction holds up a dearer one for a minute, 
 test "a tie goes to the first truck and the first pickup" {
   var office = after_call()
   for truck in [2, 1] {
-    _ = office.receive(1, truck, bids(0, :price(50), :price(50)))
+    _ = office.receive(1, truck, bids(0, :price(Price(50)), :price(Price(50))))
   }
 
   _ = office.tick(1)
@@ -230,11 +230,14 @@ fn before_second_breakdown() -> Dispatcher {
   _ = office.receive(0, 0, breakdown)
   _ = office.tick(0)
   for truck in 1..=3 {
-    _ = office.receive(1, truck, :bids(Bids { asked_at: 0, quotes: [(0, :price(100 * truck))] }))
+    _ = office.receive(1, truck, :bids(Bids {
+      asked_at: 0,
+      quotes: [(0, :price(Price(100 * truck)))],
+    }))
   }
 
   _ = office.tick(1)
-  _ = office.receive(2, 1, :accepted(Award { number: 1, pickup: 0, price: 100 }))
+  _ = office.receive(2, 1, :accepted(Award { number: 1, pickup: 0, price: Price(100) }))
   _ = office.tick(2)
   office
 }
@@ -245,7 +248,7 @@ test "a silent truck that wins on an earlier bid isn't waited for any longer" {
   _ = office.tick(100)
   expect office.ledger.statuses is [:awaiting(2, _), :unserved]
 
-  _ = office.receive(101, 3, bids(100, :price(300), :price(300)))
+  _ = office.receive(101, 3, bids(100, :price(Price(300)), :price(Price(300))))
   expect time_of_sale(edit office, 101, 1) == 160
 }
 
@@ -256,28 +259,28 @@ test "the waits for a truck that's been silent since a breakdown add up, until i
   _ = office.tick(601)
 
   // Truck 2's bid has just expired. It holds up the sale for 50 seconds, until truck 3 bids less.
-  _ = office.receive(602, 3, :bids(Bids { asked_at: 601, quotes: [(0, :price(300))] }))
+  _ = office.receive(602, 3, :bids(Bids { asked_at: 601, quotes: [(0, :price(Price(300)))] }))
   _ = office.tick(649)
-  _ = office.receive(650, 3, :bids(Bids { asked_at: 601, quotes: [(0, :price(150))] }))
+  _ = office.receive(650, 3, :bids(Bids { asked_at: 601, quotes: [(0, :price(Price(150)))] }))
   expect time_of_sale(edit office, 650, 0) == 650
 
   _ = office.tick(651)
   has_answered = each(false, true)
   if has_answered {
-    _ = office.receive(660, 2, :bids(Bids { asked_at: 649, quotes: [(0, :price(200))] }))
+    _ = office.receive(660, 2, :bids(Bids { asked_at: 649, quotes: [(0, :price(Price(200)))] }))
   }
 
   _ = office.tick(1299)
-  _ = office.receive(1300, 3, :declined(Award { number: 2, pickup: 0, price: 150 }))
+  _ = office.receive(1300, 3, :declined(Award { number: 2, pickup: 0, price: Price(150) }))
   _ = office.tick(1300)
-  _ = office.receive(1301, 3, :bids(Bids { asked_at: 1300, quotes: [(0, :price(300))] }))
+  _ = office.receive(1301, 3, :bids(Bids { asked_at: 1300, quotes: [(0, :price(Price(300)))] }))
   expect time_of_sale(edit office, 1301, 0) == some(if has_answered { 1360 } else { 1310 })
 }
 
 test "a truck that wins on a bid made during the wait has a full minute to answer" {
   var office = after_call()
-  _ = office.receive(1, 1, bids(0, :price(300), :price(400)))
-  _ = office.receive(59, 2, :bids(Bids { asked_at: 0, quotes: [(1, :price(100))] }))
+  _ = office.receive(1, 1, bids(0, :price(Price(300)), :price(Price(400))))
+  _ = office.receive(59, 2, :bids(Bids { asked_at: 0, quotes: [(1, :price(Price(100)))] }))
   expect time_of_sale(edit office, 59, 0) == 120
 }
 
@@ -287,17 +290,17 @@ test "a report that settles an award restores patience if no bid is needed" {
   _ = office.receive(100, 2, :report(Report { collected: [1], is_broken: false }))
   _ = office.tick(100)
 
-  _ = office.receive(200, 1, :declined(Award { number: 2, pickup: 0, price: 300 }))
+  _ = office.receive(200, 1, :declined(Award { number: 2, pickup: 0, price: Price(300) }))
   _ = office.tick(200)
-  _ = office.receive(201, 1, :bids(Bids { asked_at: 200, quotes: [(0, :price(900))] }))
+  _ = office.receive(201, 1, :bids(Bids { asked_at: 200, quotes: [(0, :price(Price(900)))] }))
   expect time_of_sale(edit office, 201, 0) == 260
 }
 
 // Pickup 1 is urgent, and has gone to truck 2 at time 1, though pickup 0 was cheaper.
 fn after_urgent_award() -> Dispatcher {
   var office = after_call(urgent_on(1))
-  _ = office.receive(1, 1, bids(0, :price(10), :price(400)))
-  _ = office.receive(1, 2, bids(0, :price(20), :price(100)))
+  _ = office.receive(1, 1, bids(0, :price(Price(10)), :price(Price(400))))
+  _ = office.receive(1, 2, bids(0, :price(Price(20)), :price(Price(100))))
   _ = office.tick(1)
   expect office.ledger.statuses == [:unserved, :awaiting(2, won)]
   office
@@ -320,7 +323,7 @@ test "an ordinary pickup is sold once the urgent one is accepted, but not if it'
 test "an urgent pickup that every truck has refused holds up nothing" {
   var office = after_call(urgent_on(1))
   for truck in [1, 2] {
-    _ = office.receive(1, truck, bids(0, :price(10), :refusal(:no_time)))
+    _ = office.receive(1, truck, bids(0, :price(Price(10)), :refusal(:no_time)))
   }
 
   expect time_of_sale(edit office, 1, 0) == 1
@@ -328,9 +331,34 @@ test "an urgent pickup that every truck has refused holds up nothing" {
 
 test "a truck that owes a bid on an urgent pickup holds up an ordinary one for a minute" {
   var office = after_call(urgent_on(1))
-  _ = office.receive(1, 1, bids(0, :price(10), :refusal(:no_time)))
-  _ = office.receive(0, 2, :bids(Bids { asked_at: 0, quotes: [(0, :price(20))] }))
+  _ = office.receive(1, 1, bids(0, :price(Price(10)), :refusal(:no_time)))
+  _ = office.receive(0, 2, :bids(Bids { asked_at: 0, quotes: [(0, :price(Price(20)))] }))
   expect time_of_sale(edit office, 1, 0) == 60
+}
+
+test "the least overtime wins an urgent pickup, then the lowest price, then the first truck" {
+  (first, second, winner) = each(
+    (Price(10, 1), Price(900), 2),
+    (Price(10, 61), Price(900, 60), 2),
+    (Price(11, 60), Price(10, 60), 2),
+    (Price(10, 60), Price(10, 60), 1),
+  )
+
+  var office = after_call(urgent_on(1))
+  _ = office.receive(1, 1, bids(0, :refusal(:no_time), :price(first)))
+  _ = office.receive(1, 2, bids(0, :refusal(:no_time), :price(second)))
+  _ = office.tick(1)
+  expect office.ledger.statuses[1].truck() == winner
+}
+
+test "an expired bid is waited for if it added less overtime, and not if it was only cheaper" {
+  (expired, sold_at) = each((Price(900, 59), 661), (Price(10, 61), 602))
+  var office = after_call(urgent_on(1))
+  _ = office.receive(1, 1, bids(0, :refusal(:no_time), :price(expired)))
+  for now in [1, 601] { _ = office.tick(now) }
+
+  _ = office.receive(602, 2, bids(601, :price(Price(1)), :price(Price(300, 60))))
+  expect time_of_sale(edit office, 602, 1) == sold_at and office.ledger.unserved() == [0]
 }
 
 test "an urgent pickup doesn't hold up another waste" {
@@ -339,6 +367,6 @@ test "an urgent pickup doesn't hold up another waste" {
   var office = Dispatcher(day, Timing {})
   for truck in [0, 2] { _ = office.receive(0, truck, breakdown) }
   _ = office.tick(0)
-  _ = office.receive(1, 3, :bids(Bids { asked_at: 0, quotes: [(1, :price(10))] }))
+  _ = office.receive(1, 3, :bids(Bids { asked_at: 0, quotes: [(1, :price(Price(10)))] }))
   expect time_of_sale(edit office, 1, 1) == 1
 }

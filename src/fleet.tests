@@ -16,13 +16,15 @@ fn deliver_and_judge(edit nodes: Fleet, now: Time, packet: PacketId) {
     :to_truck(_, :call(call)) => {
       :from_truck(_, :bids(bids)) = nodes.air.packets[reply_id] else panic("a call gets bids")
       prices = bids.quotes.map(
-        ((pickup, quote)) => (pickup, if quote is :price(price) { some(Int(price)) } else { none })
+        ((pickup, quote)) => (pickup, if quote is :price(price) { some(price) } else { none })
       )
       expect prices == call.pickups.map(pickup => (pickup, fair_price(before.route, now, pickup)))
     }
     :to_truck(_, :award(award)) => {
       if before.logbook.declined.has(award) or before.logbook.holds(award.pickup) { return }
-      if fair_price(before.route, now, award.pickup) is some(price) and price <= award.price {
+      if fair_price(before.route, now, award.pickup) is some(price)
+          and price.seconds <= award.price.seconds
+          and (price.overtime == 0 or award.price.overtime > 0) {
         expect nodes.air.packets[reply_id] == :from_truck(id, :accepted(award))
       } else {
         expect nodes.air.packets[reply_id] == :from_truck(id, :declined(award))

@@ -1,6 +1,7 @@
 // Works out what a pickup would cost a crew, so that the planner isn't the judge of its own bids
 // and refusals. It reads a route's legs and the table of drives, and calls no method of Route or
 // Planner.
+import ./planner { Price }
 import ./roster { Crew, Roster }
 import ./route { Position, Route }
 
@@ -40,7 +41,7 @@ fn after_collecting(day: Roster, crew: Crew, before: Soonest, id: Int) -> Soones
   after
 }
 
-// The soonest that the crew can do `order` and park empty, if that's within its shift.
+// The soonest that the crew can do `order` and park empty.
 fn soonest_finish(day: Roster, crew: Crew, from: Position, order: [Int]) -> Int? {
   var soonest: Soonest = Map(), finishes = List<Int>()
   reach(edit soonest, from.at, from.load_kg, from.time)
@@ -50,18 +51,19 @@ fn soonest_finish(day: Roster, crew: Crew, from: Position, order: [Int]) -> Int?
 
   for (at, load_kg), time in with_unloading(day, crew, soonest) {
     finish = time + (day.city.drive(at, crew.depot) else continue)
-    if load_kg == 0 and finish <= crew.shift_end { finishes.push(finish) }
+    if load_kg == 0 { finishes.push(finish) }
   }
 
   finishes.min()
 }
 
-// The least time that the pickup would add to the route, or none if the crew can't fit it in.
-pub fn fair_price(plan: Route, now: Size, pickup: Int) -> Int? {
+// The least time and overtime that the pickup would add, or none if the crew can't fit it in.
+pub fn fair_price(plan: Route, now: Size, pickup: Int) -> Price? {
   var free = Position { at: plan.crew.depot, time: max(plan.crew.shift_start, now), load_kg: 0 }
-  var finish = free.time, ahead = List<Int>()
+  var finish = free.time, ahead = List<Int>(), paid_until = plan.crew.shift_end
   for leg in plan.legs {
     finish = max(leg.end.time, now)
+    paid_until = max(paid_until, leg.end.time)
     if leg.start < now or leg.end.time <= now {
       free = Position { ..leg.end, time: finish }
     } else if leg.task is :collect(id, _) {
@@ -71,5 +73,10 @@ pub fn fair_price(plan: Route, now: Size, pickup: Int) -> Int? {
 
   orders = List.filled_by(ahead.size + 1, gap => ahead[..gap] + [pickup] + ahead[gap..])
   finishes = orders.filter_map(order => soonest_finish(plan.roster, plan.crew, free, order))
-  (try finishes.min()) - finish
+  soonest = try finishes.min()
+  is_allowed_late = plan.roster.pickups[pickup].is_urgent
+    and plan.crew.overtime_until is some(until)
+    and soonest <= until
+  if soonest > plan.crew.shift_end and not is_allowed_late { return none }
+  Price { seconds: soonest - finish, overtime: max(soonest - paid_until, 0) }
 }

@@ -1,6 +1,7 @@
+import ./planner { Price }
 import ./samples { pickup_on }
 
-const award = Award { number: 2, pickup: 1, price: 60 }
+const award = Award { number: 2, pickup: 1, price: Price(60) }
 
 // Truck 0 broke down after pickup 0, and pickup 1 has been awarded to truck 1, which has pickup 2.
 fn after_award() -> Ledger {

@@ -105,6 +105,19 @@ test "overtime is used for an urgent street that fits it, and for nothing else" 
   with_tool(() => expect_day(name))
 }
 
+test "the crew that needs the least overtime wins, though it's dearer" with scenarios {
+  name = each("no_overtime_wins", "least_overtime_wins")
+  with_tool(() => expect_day(name))
+}
+
+test "--trace shows the overtime in a bid and in an award" with scenarios {
+  with_tool(() => {
+    output = run_command("- --trace", input: day_file("overtime.json")).stdout
+    expect output.contains("from 9m00s for Mill Lane, 8m00s of overtime for Clinic Rd [+1s]\n")
+    expect output.contains("award 1 (Clinic Rd) at 21m00s, with 8m00s of overtime [+1s]\n")
+  })
+}
+
 test "a crew takes a second urgent street after its shift" with scenarios {
   with_tool(() => expect_day("call_after_shift"))
 }

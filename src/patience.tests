@@ -2,7 +2,7 @@
 // the trucks, so that one can bid any price, or go on reporting while it answers nothing.
 import random
 import ./dispatcher { Dispatcher }
-import ./planner { Quote }
+import ./planner { Price, Quote }
 import ./protocol { Bids, Report, Timing, ToDispatcher, ToTruck }
 import ./samples { crew_until, pickup_on, straight_road }
 
@@ -131,7 +131,7 @@ fn random_day(edit rng: random.Rng) -> Day {
 }
 
 fn random_quote(edit rng: random.Rng) -> Quote {
-  if rng.chance(0.02) { :refusal(:no_time) } else { :price(rng.below(20)) }
+  if rng.chance(0.02) { :refusal(:no_time) } else { :price(Price(rng.below(20))) }
 }
 
 fn random_answer(edit rng: random.Rng, message: ToTruck) -> ToDispatcher {

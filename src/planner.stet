@@ -16,8 +16,15 @@ pub table Refusal | explanation: Str {
   no_time         | "no time"
 }
 
-// A price is how much later the crew would be back at its depot.
-pub type Quote = price(Seconds) | refusal(Refusal)
+// How much overtime a pickup would add, and how much later the crew would be back at its depot.
+// Prices are compared in the order of these fields.
+pub data Price { overtime: Seconds, seconds: Seconds }
+
+Price is Ordered
+
+pub fn Price.new(seconds: Seconds, overtime: Seconds = 0) -> Price { Price { overtime, seconds } }
+
+pub type Quote = price(Price) | refusal(Refusal)
 
 // A way from the truck to a gap runs forward, and a way from a gap to the depot is built backward.
 type Direction = forward | backward
@@ -218,7 +225,8 @@ pub fn Planner.new(route: Route, now: Time) -> Planner {
 
 pub fn Planner.quote(self, id: PickupId) -> Quote {
   slot = @best_slot(id) catch refusal { return :refusal(refusal) }
-  :price(slot.finish - @route.finish(@now))
+  overtime = @route.crew.overtime_at(slot.finish) - @route.overtime()
+  :price(Price(slot.finish - @route.finish(@now), overtime))
 }
 
 // The route with the pickup at its quoted price, or none if the quote is a refusal.

@@ -14,20 +14,20 @@ fn quote_for(extra: Pickup, shift_end: Size = 9000, now: Size = 0) -> Quote {
 }
 
 test "a price covers the detour and the loading" {
-  expect quote_for(pickup_on(1)) == :price(2 * 60 + 60)
-  expect quote_for(pickup_on(3)) == :price(6 * 60 + 60)
+  expect quote_for(pickup_on(1)) == :price(Price(2 * 60 + 60))
+  expect quote_for(pickup_on(3)) == :price(Price(6 * 60 + 60))
 }
 
 test "one kilogram too many adds a trip to the dump" {
-  expect quote_for(pickup_on(1, kg: 101)) == :price(4 * 60 + 60 + 100)
+  expect quote_for(pickup_on(1, kg: 101)) == :price(Price(4 * 60 + 60 + 100))
 }
 
 test "a parked truck prices the whole outing, and not its wait" {
-  expect quote_for(pickup_on(1), now: 5000) == :price(4 * 60 + 60 + 100)
+  expect quote_for(pickup_on(1), now: 5000) == :price(Price(4 * 60 + 60 + 100))
 }
 
 test "the dump trip has to fit in the shift too" {
-  expect quote_for(pickup_on(1, kg: 101), shift_end: 680) == :price(400)
+  expect quote_for(pickup_on(1, kg: 101), shift_end: 680) == :price(Price(400))
   expect quote_for(pickup_on(1, kg: 101), shift_end: 679) == :refusal(:no_time)
 }
 
@@ -83,7 +83,7 @@ test "routes and prices are as good as the best of every choice" (seed: u32) {
     best = orders.filter_map(longer => slow_finish(day, crew, own.next_free(now), longer)).min()
     expect planner.route_with(id).map(revised => revised.finish(now)) == best
     match planner.quote(id) {
-      :price(seconds) => expect best == own.finish(now) + seconds
+      :price(price) => expect best == own.finish(now) + price.seconds
       :refusal(_) => expect best is none
     }
   }

@@ -10,8 +10,8 @@
 //   noted           ->
 //
 // Whoever begins an exchange repeats itself until it hears the answer.
-import ./clock { Seconds, Time }
-import ./planner { Quote }
+import ./clock { Time }
+import ./planner { Price, Quote }
 import ./roster { PickupId }
 
 pub type ToTruck = call(Call) | award(Award) | noted(revision: Int)
@@ -22,12 +22,12 @@ pub data Call { asked_at: Time, pickups: List<PickupId> }
 // Bids carry their call's time, so the dispatcher judges their age by its own clock alone.
 pub data Bids { asked_at: Time, quotes: List<(PickupId, Quote)> }
 
-pub spec fn Bids.offers(self, pickup: PickupId, price: Seconds) -> Bool {
+pub spec fn Bids.offers(self, pickup: PickupId, price: Price) -> Bool {
   @quotes.has((pickup, :price(price)))
 }
 
 // The number tells a new award of a pickup from a late copy of one that was declined.
-pub data Award { number: Int, pickup: PickupId, price: Seconds }
+pub data Award { number: Int, pickup: PickupId, price: Price }
 
 // Whether these bids have the award's price for its pickup, and are young enough to win now.
 pub spec fn Bids.backs(self, award: Award, now: Time, timing: Timing) -> Bool {

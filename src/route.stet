@@ -155,6 +155,8 @@ pub fn Route.finish(self, now: Time) -> Time {
   max(position_after(@crew, @legs, @legs.size).time, now)
 }
 
+pub fn Route.overtime(self) -> Seconds { overtime_on(@legs, @crew) }
+
 pub spec fn Route.pickups_begun(self, now: Time) -> List<PickupId> {
   pickups_on(@legs[..@committed(now)])
 }

@@ -1,4 +1,5 @@
 // Describes the radio traffic, a line for each packet.
+import ./planner { Price }
 import ./protocol { Award, Bids, ToDispatcher, ToTruck }
 import ./roster { Roster }
 import ./simulation { Transmission }
@@ -19,7 +20,10 @@ pub fn line(day: Roster, sent: Transmission) -> Text {
 fn from_dispatcher(day: Roster, message: ToTruck) -> Text {
   match message {
     :call(call) => "bid on {streets(call.pickups.size)}"
-    :award(award) => "{award_name(day, award)} at {clock.format_length(award.price)}"
+    :award(award) => {
+      overtime = if award.price.overtime > 0 { ", with {overtime_text(award.price)}" } else { "" }
+      "{award_name(day, award)} at {clock.format_length(award.price.seconds)}{overtime}"
+    }
     :noted(revision) => "noted report {revision}"
   }
 }
@@ -38,14 +42,23 @@ fn from_truck(day: Roster, message: ToDispatcher) -> Text {
 
 fn bid_summary(day: Roster, bids: Bids) -> Text {
   prices = bids.quotes.filter_map(((id, quote)) => {
-    :price(seconds) = quote else return none
-    some((seconds, id))
+    :price(price) = quote else return none
+    some((price.seconds, id))
+  })
+
+  overtimes = bids.quotes.filter_map(((id, quote)) => {
+    :price(price) = quote else return none
+    if price.overtime == 0 { return none }
+    some(", {overtime_text(price)} for {day.pickups[id].street.name}")
   })
 
   (lowest, id) = prices.min() else return "can't take {streets(bids.quotes.size)}"
   "bids on {prices.size} of {streets(bids.quotes.size)}, "
     + "from {clock.format_length(lowest)} for {day.pickups[id].street.name}"
+    + overtimes.join("")
 }
+
+fn overtime_text(price: Price) -> Text { "{clock.format_length(price.overtime)} of overtime" }
 
 fn award_name(day: Roster, award: Award) -> Text {
   "award {award.number} ({day.pickups[award.pickup].street.name})"

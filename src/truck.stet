@@ -36,7 +36,7 @@ pub spec fn is_fair_revision(before: Route, after: Route, now: Time, message: To
     or (message is :award(award)
       and after.carries_on(before, now)
       and after.adds(award.pickup, before)
-      and after.finish(now) <= before.finish(now) + award.price)
+      and after.finish(now) <= before.finish(now) + award.price.seconds)
 }
 
 // Returns none if the truck's own pickups don't fit.
@@ -168,7 +168,7 @@ fn Truck.consider(edit self, now: Time, award: Award) -> Bool {
   proved require @is_not_ahead_of(now)
 
   // Whatever the truck has won since it bid, the award never costs it more than that bid.
-  claim @route.finish(now) <= (old @route).finish(now) + award.price
+  claim @route.finish(now) <= (old @route).finish(now) + award.price.seconds
   claim result or identical(@route, old @route)
 
   if @logbook.declined.has(award) { return false }
@@ -185,7 +185,8 @@ fn Truck.consider(edit self, now: Time, award: Award) -> Bool {
   true
 }
 
-// The route with the award's pickup, if that still fits at the price that was bid.
+// The route with the award's pickup, if that still fits at the price that was bid. Overtime may
+// have grown, as a parked crew's does each second, but only if some was bid.
 fn Truck.recheck(self, now: Time, award: Award) -> Route? {
   claim if result is some(revised) {
     revised.carries_on(@route, now) and revised.adds(award.pickup, @route)
@@ -193,6 +194,7 @@ fn Truck.recheck(self, now: Time, award: Award) -> Route? {
 
   if @logbook.is_broken { return none }
   revised = try Planner(@route, now).route_with(award.pickup)
-  if revised.finish(now) - @route.finish(now) > award.price { return none }
+  if revised.finish(now) - @route.finish(now) > award.price.seconds { return none }
+  if award.price.overtime == 0 and revised.overtime() > @route.overtime() { return none }
   revised
 }
