@@ -7,6 +7,23 @@ pub fn visits(legs: [Leg], pickup: Int) -> Int {
   legs.count(leg => leg.task is :collect(id, _) and id == pickup)
 }
 
+// A crew is out after its shift only if it has another truck's urgent pickup, and then only within
+// its overtime.
+pub fn expect_hours_kept(nodes: Fleet) {
+  day = nodes.dispatcher.roster
+  for id, truck in nodes.trucks {
+    crew = day.crews[id]
+    has_taken_urgent = truck.route.legs.any(
+      leg => leg.task is :collect(pickup, _)
+        and day.pickups[pickup].is_urgent
+        and day.pickups[pickup].truck != id
+    )
+
+    limit = if has_taken_urgent { crew.overtime_until else crew.shift_end } else { crew.shift_end }
+    expect truck.route.legs.all(leg => leg.end.time <= limit)
+  }
+}
+
 pub fn expect_true_ledger(nodes: Fleet) {
   for pickup, status in nodes.dispatcher.ledger.statuses {
     var done_by = List<Int>(), planned_by = List<Int>()

@@ -2,6 +2,7 @@
 // by what the dispatcher remembers of them.
 import ./fleet { Fleet }
 import ./protocol { Award, Bids }
+import ./roster
 import ./simulation { Transmission }
 
 data Overheard { truck: Int, bids: Bids, arrives_at: Int }
@@ -35,11 +36,12 @@ pub fn Observer.expect_fair_sales(edit self, nodes: Fleet, now: Size) {
 // The working crews that the dispatcher had no reason to think dearer than this award. A price is a
 // reason only if it was still within its life when the pickup came up for sale.
 fn Observer.passed_over(self, nodes: Fleet, now: Size, award: Award) -> List<Int> {
-  waste = nodes.dispatcher.roster.pickups[award.pickup].waste
+  roster.Pickup { waste, is_urgent, .. } = nodes.dispatcher.roster.pickups[award.pickup]
   var trucks = List<Int>()
   for id, truck in nodes.trucks {
     crew = truck.route.crew
-    if truck.logbook.is_broken or crew.waste != waste or now > crew.shift_end { continue }
+    last_call = if is_urgent { crew.overtime_until else crew.shift_end } else { crew.shift_end }
+    if truck.logbook.is_broken or crew.waste != waste or now > last_call { continue }
     oldest = @last_taken[award.pickup] - nodes.dispatcher.bidders[id].timing.bid_life_seconds
     has_lost = @overheard.any(
       heard => heard.truck == id and heard.arrives_at <= now and loses_to(heard.bids, award, oldest)

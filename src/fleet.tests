@@ -1,7 +1,7 @@
 import random
-import ./audit { expect_true_ledger }
+import ./audit { expect_hours_kept, expect_true_ledger }
 import ./judge { fair_price }
-import ./samples { random_roster }
+import ./samples { random_roster, with_urgency }
 
 // Delivers a packet. If that asks a working truck for something new, the judge checks its answer.
 fn deliver_and_judge(edit nodes: Fleet, now: Time, packet: PacketId) {
@@ -45,9 +45,9 @@ fn expect_refusals_to_stand(nodes: Fleet, now: Time) {
 
 // Nodes act in any order. Most deliveries are of recent packets, so that the auction gets
 // somewhere, and the rest are of any packet that was ever sent.
-test "the ledger and bids stay true when packets are lost, repeated and reordered" (seed: u32) {
-  var rng = random.new(seed), now = 0
-  var nodes = Fleet(random_roster(edit rng, 4, 8), Timing {}) catch RouteDoesNotFit(_) { return }
+fn run_in_any_order(edit rng: random.Rng, day: Frozen<Roster>) {
+  var now = 0
+  var nodes = Fleet(day, Timing {}) catch RouteDoesNotFit(_) { return }
   nodes.break_down(now, 0)
   for _ in 0..400 {
     now += rng.below(6)
@@ -60,6 +60,20 @@ test "the ledger and bids stay true when packets are lost, repeated and reordere
     }
 
     expect_true_ledger(nodes)
+    expect_hours_kept(nodes)
     expect_refusals_to_stand(nodes, now)
   }
+}
+
+test "the ledger and bids stay true when packets are lost, repeated and reordered" (seed: u32) {
+  var rng = random.new(seed)
+  day = random_roster(edit rng, 4, 8)
+  run_in_any_order(edit rng, day)
+}
+
+test "they stay true with urgent streets too, and no crew works later than it may" (seed: u32) {
+  var rng = random.new(seed)
+  plain = random_roster(edit rng, 4, 8)
+  day = with_urgency(edit rng, plain)
+  run_in_any_order(edit rng, day)
 }

@@ -29,10 +29,13 @@ data Day {
 fn Day.wanted(self, truck: Size) -> List<Size> {
   crew = @office.roster.crews[truck]
   heard = @office.bidders[truck]
-  if heard.is_broken or @now > crew.shift_end { return [] }
-  @office.ledger.unserved().filter(
-    pickup => @office.roster.pickups[pickup].waste == crew.waste and not heard.refusals.has(pickup)
-  )
+  if heard.is_broken or @now > (crew.overtime_until else crew.shift_end) { return [] }
+  @office.ledger.unserved().filter(id => {
+    pickup = @office.roster.pickups[id]
+    pickup.waste == crew.waste
+      and not heard.refusals.has(id)
+      and (pickup.is_urgent or @now <= crew.shift_end)
+  })
 }
 
 fn Day.has_price(self, truck: Size, pickup: Size) -> Bool {
@@ -158,8 +161,19 @@ fn StandIn.live_a_second(edit self, edit rng: random.Rng, truck: Size, office: D
   @report.is_broken = rng.chance(0.005)
 }
 
-fn run_random_day(edit rng: random.Rng) {
-  var day = random_day(edit rng), answers = List<(Size, ToDispatcher)>()
+fn with_urgency(edit rng: random.Rng, day: Day) -> Day {
+  var crews = copy day.office.roster.crews, pickups = copy day.office.roster.pickups
+  for edit pickup in pickups { pickup.is_urgent = rng.chance(0.5) }
+  for edit crew in crews {
+    crew.overtime_until = crew.shift_end
+    crew.shift_end = rng.below(crew.shift_end)
+  }
+
+  Day { ..day, office: Dispatcher(straight_road(crews, pickups), day.timing) }
+}
+
+fn run_day(edit rng: random.Rng, take day: Day) {
+  var answers = List<(Size, ToDispatcher)>()
   var stand_ins = List.filled(truck_count, StandIn {})
   report_chance = [0.02, 0.1, 1.0][rng.below(3)]
   while day.now < day_seconds {
@@ -179,5 +193,17 @@ fn run_random_day(edit rng: random.Rng) {
 
 test "a silent truck gets the dispatcher's full patience, and no more" (seed: u32) {
   var rng = random.new(seed)
-  for _ in 0..5 { run_random_day(edit rng) }
+  for _ in 0..5 {
+    day = random_day(edit rng)
+    run_day(edit rng, day)
+  }
+}
+
+test "that's so with urgent pickups too, and after a truck's shift" (seed: u32) {
+  var rng = random.new(seed)
+  for _ in 0..5 {
+    plain = random_day(edit rng)
+    day = with_urgency(edit rng, plain)
+    run_day(edit rng, day)
+  }
 }

@@ -1,6 +1,7 @@
 // Rosters that the tests share.
 import random
 import ./city { City, Street }
+import ./planner
 import ./roster { Crew, Dump, Pickup, Roster }
 
 // The block from junction n to junction n + 1, which takes a minute to drive.
@@ -97,4 +98,19 @@ pub fn random_roster(
     crews,
     pickups,
   })
+}
+
+// The same town with some urgent pickups. Most crews' spare time becomes overtime, in whole or in
+// part, and the own routes that fitted still do.
+pub fn with_urgency(edit rng: random.Rng, day: Frozen<Roster>) -> Frozen<Roster> {
+  pickups = day.pickups.map(pickup => Pickup { ..pickup, is_urgent: rng.chance(0.5) })
+  var crews = copy day.crews
+  for id, edit crew in crews {
+    own = planner.first_route(day, id) else continue
+    if rng.chance(0.2) { continue }
+    crew.overtime_until = crew.shift_end
+    crew.shift_end = min(crew.shift_end, own.finish(0) + rng.below(400))
+  }
+
+  Frozen.of(Roster { ..day, crews, pickups })
 }

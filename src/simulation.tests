@@ -1,9 +1,9 @@
 import random
-import ./audit { expect_true_ledger }
+import ./audit { expect_hours_kept, expect_true_ledger }
 import ./fairness { Observer }
 import ./judge { fair_price }
 import ./roster { Crew, Pickup }
-import ./samples { crew_until, pickup_on, random_roster, straight_road }
+import ./samples { crew_until, pickup_on, random_roster, straight_road, with_urgency }
 
 const clear = Conditions { loss_percent: 0, repeat_percent: 0, max_delay_seconds: 1 }
 
@@ -162,6 +162,7 @@ fn expect_no_stall(scenario: Scenario, limit: Int) {
     if (now + 1 - resting_since) % limit == 0 {
       expect overlooked(nodes, now) == []
       expect_true_ledger(nodes)
+      expect_hours_kept(nodes)
     }
   }
 
@@ -287,4 +288,69 @@ test "a crew isn't passed over if it's never out of reach for long" (seed: u32) 
   }
 
   expect_fair_day(scenario)
+}
+
+fn make_urgent(edit rng: random.Rng, edit scenario: Scenario) {
+  scenario.roster = with_urgency(edit rng, scenario.roster)
+}
+
+test "urgent streets and overtime don't stall the auction" (seed: u32) {
+  var rng = random.new(seed)
+  var scenario = slow_day(edit rng)
+  make_urgent(edit rng, edit scenario)
+  expect_no_stall(scenario, longest_rest(scenario, 0))
+}
+
+test "nor do they stall it on a radio that loses up to half" (seed: u32) {
+  var rng = random.new(seed)
+  var scenario = slow_day(edit rng)
+  make_urgent(edit rng, edit scenario)
+  scenario.conditions.loss_percent = rng.between(1, 50)
+  scenario.timing.retry_seconds = rng.between(1, 3)
+  expect_no_stall(scenario, longest_rest(scenario, 80))
+}
+
+test "no crew that would add less overtime, or as much for less, is passed over" (seed: u32) {
+  var rng = random.new(seed)
+  var scenario = day_of_resales(edit rng)
+  make_urgent(edit rng, edit scenario)
+  scenario.timing.patience_seconds = 3600
+  expect_fair_day(scenario)
+}
+
+// Runs a day, and checks at each sale of an ordinary pickup that no working crew could fit in an
+// urgent one of that waste that's on sale.
+fn expect_urgent_first(scenario: Scenario) {
+  pickups = scenario.roster.pickups
+  var nodes = Fleet(scenario.roster, scenario.timing)
+  var channel = Radio(scenario.conditions, scenario.outages), seen = Set<Int>()
+  for now in 0..=1500 {
+    run_second(edit nodes, edit channel, now, scenario.breakdowns, _ => {})
+    for status in nodes.dispatcher.ledger.statuses {
+      :awaiting(_, award) = status else continue
+      sold = pickups[award.pickup]
+      if seen.has(award.number) or sold.is_urgent { continue }
+      seen.add(award.number)
+      expect overlooked(nodes, now).all(
+        id => not pickups[id].is_urgent
+          or pickups[id].waste != sold.waste
+          or nodes.dispatcher.ledger.statuses[id] is not :unserved
+      )
+    }
+  }
+}
+
+// Every message is answered within a round trip, and the dispatcher's patience may be barely more.
+test "while crews answer in time, no ordinary street goes ahead of an urgent one" (seed: u32) {
+  var rng = random.new(seed)
+  var scenario = day_of_resales(edit rng)
+  make_urgent(edit rng, edit scenario)
+  scenario.timing.patience_seconds += 2 * scenario.conditions.max_delay_seconds
+  if rng.chance(0.5) {
+    for truck in 1..4 {
+      scenario.breakdowns[truck].at = scenario.breakdowns[truck - 1].at + rng.below(30)
+    }
+  }
+
+  expect_urgent_first(scenario)
 }
