@@ -33,6 +33,7 @@ None.
 - No ordinary street is sold while an urgent one of its waste is on sale with a fresh bid, or while the dispatcher is waiting, within its patience, for a bid on such a street or for the answer to its award.
 - An urgent street that every crew has refused holds up nothing, and a street that's already sold isn't taken back for one.
 - The bid that adds the least overtime wins first, and then the cheapest, though another split might collect more. That order also decides whose stale bid is waited for.
+- If a crew's overtime has grown from one bid to the next, as a parked crew's does, its expired bid counts as having grown by a second each second. Otherwise parked crews could wait for each other until the street no longer fits, against rule 6.
 - Only the streets that the last winner was lowest on wait for its new bid, so the street next to the one that it won can go to a dearer crew.
 - A street isn't resold while its award is unanswered, even overnight. It's left for tomorrow if the award never arrived.
 - Equal bids go to the truck that's listed first, and then to the street that's listed first in the routes.

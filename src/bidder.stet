@@ -17,6 +17,7 @@ pub type Bidder {
   earlier_waits: Int = 0,       // seconds of patience that were used up before that
   answered_at: Time? = none,    // its latest answer, unless a breakdown has freed pickups since
   next_try: Time = 0,
+  is_overtime_growing: Bool = false,  // from one bid to the next, since its last award
   pub readonly timing: Timing,
   source: ProofOnly<Bids?> = proof_only(none),  // the message that its prices came from
 }
@@ -61,6 +62,7 @@ pub fn Bidder.hear_bids(edit self, now: Time, bids: Bids) {
   @earlier_waits = 0
   is_current = @is_current(bids)
   if is_current {
+    if not @must_bid_again and @adds_more_overtime(bids) { @is_overtime_growing = true }
     @prices.clear()
     @must_bid_again = false
     @priced_at = bids.asked_at
@@ -76,6 +78,15 @@ pub fn Bidder.hear_bids(edit self, now: Time, bids: Bids) {
       :refusal(refusal) => @refusals[pickup] = refusal
     }
   }
+}
+
+fn Bidder.adds_more_overtime(self, bids: Bids) -> Bool {
+  bids.quotes.any(
+    ((pickup, quote)) => quote is :price(price)
+      and price.overtime > 0
+      and @prices.get(pickup) is some(last)
+      and price.overtime > last.overtime
+  )
 }
 
 // The truck has accepted or declined this award.
@@ -104,6 +115,7 @@ pub fn Bidder.begin_auction(edit self) {
 pub fn Bidder.set_award(edit self, now: Time, award: Award?) {
   @award = award
   @must_bid_again = true
+  @is_overtime_growing = false
   @priced_at = max(now, @after_calls)
   @next_try = now
 
@@ -143,8 +155,15 @@ pub fn Bidder.is_worth_waiting_for(self, now: Time, pickups: [PickupId]) -> Bool
 
 // Whether the truck's next bid may win against `price`, to judge by its last one. Only a winner
 // holds up a tie, or trucks with equal bids could wait for each other as those expired in turn.
-pub fn Bidder.may_beat(self, pickup: PickupId, price: Price) -> Bool {
+pub fn Bidder.may_beat(self, now: Time, pickup: PickupId, price: Price) -> Bool {
   last = @prices.get(pickup) else return not @refusals.has(pickup)
+
+  // A parked crew's overtime grows by the second. Taken as they were, such crews' expired bids
+  // would beat every fresh one, and they too could wait for each other.
+  if @is_overtime_growing and last.overtime > 0 {
+    return last.overtime + (now - @priced_at) < price.overtime
+  }
+
   last < price or (last == price and @must_bid_again)
 }
 

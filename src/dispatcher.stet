@@ -190,7 +190,7 @@ fn Dispatcher.winning_offer(self, trucks: [TruckId], now: Time, lots: [List<Pick
     for pickup in lots[truck] {
       price = @bidders[truck].price(now, pickup) else continue
       if best is some(offer) and offer.price <= price { continue }
-      if awaited.any(rival => @bidders[rival].may_beat(pickup, price)) { continue }
+      if awaited.any(rival => @bidders[rival].may_beat(now, pickup, price)) { continue }
       best = Offer { truck, pickup, price }
     }
   }

@@ -361,6 +361,18 @@ test "an expired bid is waited for if it added less overtime, and not if it was 
   expect time_of_sale(edit office, 602, 1) == sold_at and office.ledger.unserved() == [0]
 }
 
+// Truck 1's last bid is 602 seconds old when truck 2's arrives.
+test "overtime that was growing is taken to have grown since its bid expired" {
+  (earlier, rival, sold_at) = each((99, 701, 702), (99, 710, 710), (100, 701, 761))
+  var office = after_call(urgent_on(1))
+  _ = office.receive(1, 1, bids(0, :refusal(:no_time), :price(Price(10, earlier))))
+  _ = office.receive(101, 1, bids(100, :refusal(:no_time), :price(Price(10, 100))))
+  _ = office.receive(101, 1, :report(Report { collected: [], is_broken: false }))
+  _ = office.tick(701)
+  _ = office.receive(702, 2, bids(701, :refusal(:no_time), :price(Price(10, rival))))
+  expect time_of_sale(edit office, 702, 1) == sold_at
+}
+
 test "an urgent pickup doesn't hold up another waste" {
   crews = [crew_until(9000), crew_until(9000), crew_until(9000, "glass"), crew_until(9000, "glass")]
   day = straight_road(crews, [urgent_on(0), pickup_on(1, truck: 2, waste: "glass")])

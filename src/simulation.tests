@@ -3,7 +3,9 @@ import ./audit { expect_hours_kept, expect_true_ledger }
 import ./fairness { Observer }
 import ./judge { fair_price }
 import ./roster { Crew, Pickup }
-import ./samples { crew_until, pickup_on, random_roster, straight_road, with_urgency }
+import ./samples {
+  crew_until, crew_with_overtime, pickup_on, random_roster, straight_road, urgent_on, with_urgency,
+}
 
 const clear = Conditions { loss_percent: 0, repeat_percent: 0, max_delay_seconds: 1 }
 
@@ -308,6 +310,20 @@ test "nor do they stall it on a radio that loses up to half" (seed: u32) {
   scenario.conditions.loss_percent = rng.between(1, 50)
   scenario.timing.retry_seconds = rng.between(1, 3)
   expect_no_stall(scenario, longest_rest(scenario, 80))
+}
+
+// Each parked crew's overtime grows by the second, so an expired bid always looks better than a
+// fresh one, and with this many crews some bid has nearly always expired.
+test "parked crews don't wait for each other until an urgent street no longer fits" {
+  crews = [crew_until(9000)] + List.filled(30, crew_with_overtime(10, 1000))
+  scenario = Scenario {
+    roster: straight_road(crews, [urgent_on(0)]),
+    timing: Timing { bid_life_seconds: 10 },
+    breakdowns: [Breakdown { truck: 0, at: 100 }],
+    conditions: Conditions { seed: each(0..10) },
+  }
+
+  expect quietly(scenario, 1500).dispatcher.ledger.statuses is [:collected(_)]
 }
 
 test "no crew that would add less overtime, or as much for less, is passed over" (seed: u32) {
