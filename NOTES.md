@@ -30,7 +30,7 @@ None.
 - A crew takes an urgent street only if it then parks by its `overtime_until`, or by its shift's end if it has none. It takes an ordinary street only if it then parks by its shift's end, so one that's going into overtime takes no more of those.
 - A crew's overtime is how long after its shift's end the last leg of its printed route ends. So a parked crew's wait to go out again counts, and a broken truck's unfinished leg doesn't.
 - A winner that bid some overtime takes the street even if it would now add more. One that bid none and would now add some declines, and may bid again.
-- No ordinary street is sold while an urgent one of its waste is on sale with a fresh bid, or while the dispatcher is waiting, within its patience, for a bid on such a street or for the answer to its award.
+- No ordinary street is sold while an urgent one of its waste is on sale with a fresh bid, or while the dispatcher is waiting, within its patience, for a bid on such a street or for the answer to its award. For rule 13, that wait lasts until the truck has been silent for `patience_seconds`, even if its last answer left it owing another.
 - An urgent street that every crew has refused holds up nothing, and a street that's already sold isn't taken back for one.
 - The bid that adds the least overtime wins first, and then the cheapest, though another split might collect more. That order also decides whose stale bid is waited for.
 - If a crew's overtime has grown from one bid to the next, as a parked crew's does, its expired bid counts as having grown by a second each second. Otherwise parked crews could wait for each other until the street no longer fits, against rule 6.

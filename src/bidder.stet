@@ -144,8 +144,14 @@ fn Bidder.owes_answer(self, now: Time, pickups: [PickupId]) -> Bool {
 }
 
 // Whether the dispatcher has begun to wait for the truck, and hasn't given up.
-pub fn Bidder.is_within_patience(self, now: Time) -> Bool {
+fn Bidder.is_within_patience(self, now: Time) -> Bool {
   @owing_since is some(since) and @earlier_waits + (now - since) < @timing.patience_seconds
+}
+
+// Whether the truck has been silent for less than the dispatcher's patience. One that answers every
+// call can still outlast a wait, if each answer leaves it owing a bid on something new.
+pub fn Bidder.is_in_touch(self, now: Time) -> Bool {
+  @is_within_patience(now) or (@answered_at is some(time) and now - time < @timing.patience_seconds)
 }
 
 // Whether the truck owes an answer, and hasn't been silent for too long.

@@ -176,7 +176,7 @@ fn Dispatcher.may_take_urgent(self, truck: TruckId, now: Time, urgent: [PickupId
   heard = @bidders[truck]
   if urgent.any(pickup => heard.price(now, pickup) is not none) { return true }
   has_urgent_award = heard.award is some(award) and @roster.pickups[award.pickup].is_urgent
-  (has_urgent_award or not urgent.is_empty()) and heard.is_within_patience(now)
+  (has_urgent_award or not urgent.is_empty()) and heard.is_in_touch(now)
 }
 
 // The lowest fresh bid from these trucks that no awaited truck may beat. A tie goes to the truck,

@@ -382,3 +382,31 @@ test "an urgent pickup doesn't hold up another waste" {
   _ = office.receive(1, 3, :bids(Bids { asked_at: 0, quotes: [(1, :price(Price(10)))] }))
   expect time_of_sale(edit office, 1, 1) == 1
 }
+
+// Truck 2 is called about pickup 0 at time 4, while urgent pickup 2 is with truck 1. That's
+// declined at 40, so truck 2's answer at 44 leaves it owing another, which is due by 84.
+test "an urgent pickup waits for a truck that answers each call in time, but is never up to date" {
+  day = straight_road(List.filled(3, crew_until(9000)), [pickup_on(0), urgent_on(1), urgent_on(2)])
+  var office = Dispatcher(day, Timing {})
+  _ = office.receive(0, 0, breakdown)
+  _ = office.tick(0)
+  for (truck, second, third) in [(1, 900, 200), (2, 100, 900)] {
+    quotes: List<(PickupId, Quote)> = [
+      (0, :price(Price(10))),
+      (1, :price(Price(second))),
+      (2, :price(Price(third))),
+    ]
+    _ = office.receive(1, truck, :bids(Bids { asked_at: 0, quotes }))
+  }
+
+  for now in 1..=3 { _ = office.tick(now) }
+  _ = office.receive(4, 2, :accepted(won))
+  expect office.tick(4) == [(2, call(4, [0]))]
+
+  _ = office.receive(40, 1, :declined(Award { number: 2, pickup: 2, price: Price(200) }))
+  _ = office.tick(40)
+  quotes: List<(PickupId, Quote)> = [(0, :price(Price(20))), (2, :refusal(:no_time))]
+  _ = office.receive(44, 1, :bids(Bids { asked_at: 40, quotes }))
+  _ = office.receive(44, 2, :bids(Bids { asked_at: 4, quotes: [(0, :price(Price(10)))] }))
+  expect time_of_sale(edit office, 44, 0) == 104
+}
