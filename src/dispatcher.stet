@@ -117,19 +117,19 @@ pub fn Dispatcher.tick(edit self, now: Time) -> List<(TruckId, ToTruck)> {
 
   unserved = @ledger.unserved()
   lots = List.filled_by(@bidders.size, truck => @lots_for(truck, now, unserved))
-  urgent = unserved.filter(id => @roster.pickups[id].is_urgent)
-  urgent_lots = List.filled_by(@bidders.size, truck => @lots_for(truck, now, urgent))
   var messages = List<(TruckId, ToTruck)>()
   for truck, pickups in lots {
     if @message_for(truck, now, pickups) is some(message) { messages.push((truck, message)) }
   }
 
+  // For most of the day there's nothing to sell.
+  if lots.all(pickups => pickups.is_empty()) { return messages }
   for auction in 0..@auctions.size {
     // The prover finds these by itself, but only in its longest search.
     invariant every truck, heard in @bidders { heard.follows((old @bidders)[truck], now) }
     invariant @has_only_sold(old self, now)
 
-    if @next_sale(@auctions[auction], now, lots, urgent_lots) is some(offer) { @award(now, offer) }
+    if @winning_offer(@auctions[auction], now, lots) is some(offer) { @award(now, offer) }
   }
 
   messages
@@ -156,27 +156,15 @@ fn Dispatcher.message_for(edit self, truck: TruckId, now: Time, pickups: [Pickup
   if heard.award is some(award) { :award(award) } else { :call(Call { asked_at: now, pickups }) }
 }
 
-fn Dispatcher.next_sale(
-  self,
-  trucks: [TruckId],
-  now: Time,
-  lots: [List<PickupId>],
-  urgent_lots: [List<PickupId>],
-) -> Offer? {
-  if trucks.any(truck => @may_take_urgent(truck, now, urgent_lots[truck])) {
-    @winning_offer(trucks, now, urgent_lots)
-  } else {
-    @winning_offer(trucks, now, lots)
-  }
-}
+fn Dispatcher.is_urgent(self, pickup: PickupId) -> Bool { @roster.pickups[pickup].is_urgent }
 
-// Whether the truck has a fresh bid on one of these urgent pickups, or is being waited for to bid
-// on one or to answer an urgent award.
-fn Dispatcher.may_take_urgent(self, truck: TruckId, now: Time, urgent: [PickupId]) -> Bool {
+// Whether the truck has a fresh bid on an urgent pickup among its lots, or is being waited for to
+// bid on one or to answer an urgent award.
+fn Dispatcher.may_take_urgent(self, truck: TruckId, now: Time, lots: [PickupId]) -> Bool {
   heard = @bidders[truck]
-  if urgent.any(pickup => heard.price(now, pickup) is not none) { return true }
-  has_urgent_award = heard.award is some(award) and @roster.pickups[award.pickup].is_urgent
-  (has_urgent_award or not urgent.is_empty()) and heard.is_in_touch(now)
+  is_in_touch = heard.is_in_touch(now)
+  if is_in_touch and heard.award is some(award) and @is_urgent(award.pickup) { return true }
+  lots.any(pickup => @is_urgent(pickup) and (is_in_touch or heard.price(now, pickup) is not none))
 }
 
 // The lowest fresh bid from these trucks that no awaited truck may beat. A tie goes to the truck,
@@ -185,9 +173,11 @@ fn Dispatcher.winning_offer(self, trucks: [TruckId], now: Time, lots: [List<Pick
   claim if result is some(offer) { @is_fresh(offer, now) }
 
   awaited = trucks.filter(truck => @bidders[truck].is_worth_waiting_for(now, lots[truck]))
+  is_urgent_only = trucks.any(truck => @may_take_urgent(truck, now, lots[truck]))
   var best: Offer? = none
   for truck in trucks {
     for pickup in lots[truck] {
+      if is_urgent_only and not @is_urgent(pickup) { continue }
       price = @bidders[truck].price(now, pickup) else continue
       if best is some(offer) and offer.price <= price { continue }
       if awaited.any(rival => @bidders[rival].may_beat(now, pickup, price)) { continue }
