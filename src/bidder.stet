@@ -167,7 +167,7 @@ pub fn Bidder.may_beat(self, now: Time, pickup: PickupId, price: Price) -> Bool 
   // A parked crew's overtime grows by the second. Taken as they were, such crews' expired bids
   // would beat every fresh one, and they too could wait for each other.
   if @is_overtime_growing and last.overtime > 0 {
-    return last.overtime + (now - @priced_at) < price.overtime
+    return now - @priced_at < price.overtime - last.overtime
   }
 
   last < price or (last == price and @must_bid_again)

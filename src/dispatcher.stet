@@ -167,25 +167,87 @@ fn Dispatcher.may_take_urgent(self, truck: TruckId, now: Time, lots: [PickupId])
   lots.any(pickup => @is_urgent(pickup) and (is_in_touch or heard.price(now, pickup) is not none))
 }
 
-// The lowest fresh bid from these trucks that no awaited truck may beat. A tie goes to the truck,
-// and then the pickup, that's first in the roster.
+// The lowest fresh bid from these trucks that isn't held back. A tie goes to the truck, and then
+// the pickup, that's first in the roster.
 fn Dispatcher.winning_offer(self, trucks: [TruckId], now: Time, lots: [List<PickupId>]) -> Offer? {
   claim if result is some(offer) { @is_fresh(offer, now) }
 
-  awaited = trucks.filter(truck => @bidders[truck].is_worth_waiting_for(now, lots[truck]))
-  is_urgent_only = trucks.any(truck => @may_take_urgent(truck, now, lots[truck]))
+  // No fresh bid would do the same pickup with less overtime.
+  claim if result is some(offer) {
+    every truck in trucks {
+      if lots[truck].has(offer.pickup) and @bidders[truck].price(now, offer.pickup) is some(price) {
+        offer.price.overtime <= price.overtime
+      }
+    }
+  }
+
+  // An ordinary pickup never wins while there's a fresh bid on an urgent one.
+  claim if result is some(offer) and not @roster.pickups[offer.pickup].is_urgent {
+    every truck in trucks {
+      every pickup in lots[truck] {
+        not @roster.pickups[pickup].is_urgent or @bidders[truck].price(now, pickup) is none
+      }
+    }
+  }
+
+  hold = Hold {
+    awaited: trucks.filter(truck => @bidders[truck].is_worth_waiting_for(now, lots[truck])),
+    is_urgent_only: trucks.any(truck => @may_take_urgent(truck, now, lots[truck])),
+  }
+
   var best: Offer? = none
-  for truck in trucks {
-    for pickup in lots[truck] {
-      if is_urgent_only and not @is_urgent(pickup) { continue }
+  for done, truck in trucks {
+    invariant if best is some(offer) { not @is_held(hold, now, offer.pickup, offer.price) }
+    invariant every other in trucks[..done] { @none_beats(best, hold, now, other, lots[other]) }
+
+    for seen, pickup in lots[truck] {
+      invariant if best is some(offer) { not @is_held(hold, now, offer.pickup, offer.price) }
+      invariant every other in trucks[..done] { @none_beats(best, hold, now, other, lots[other]) }
+      invariant @none_beats(best, hold, now, truck, lots[truck][..seen])
+
       price = @bidders[truck].price(now, pickup) else continue
       if best is some(offer) and offer.price <= price { continue }
-      if awaited.any(rival => @bidders[rival].may_beat(now, pickup, price)) { continue }
+      if @is_held(hold, now, pickup, price) { continue }
       best = Offer { truck, pickup, price }
     }
   }
 
+  // Whatever holds a price also holds any with more overtime, so no better bid was held back.
+  prove if best is some(offer) {
+    every truck in trucks {
+      if @bidders[truck].price(now, offer.pickup) is some(price)
+          and price.overtime < offer.price.overtime {
+        not @is_held(hold, now, offer.pickup, price)
+      }
+    }
+  }
+
   best
+}
+
+// What keeps a fresh bid from winning just now.
+data Hold { awaited: List<TruckId>, is_urgent_only: Bool }
+
+fn Dispatcher.is_held(self, hold: Hold, now: Time, pickup: PickupId, price: Price) -> Bool {
+  (hold.is_urgent_only and not @is_urgent(pickup))
+    or hold.awaited.any(rival => @bidders[rival].may_beat(now, pickup, price))
+}
+
+// Whether none of the truck's fresh bids on these lots could win with less overtime than `best`.
+spec fn Dispatcher.none_beats(
+  self,
+  best: Offer?,
+  hold: Hold,
+  now: Time,
+  truck: TruckId,
+  lots: [PickupId],
+) -> Bool {
+  every pickup in lots {
+    if @bidders[truck].price(now, pickup) is some(price) {
+      (best is some(offer) and offer.price.overtime <= price.overtime)
+        or @is_held(hold, now, pickup, price)
+    }
+  }
 }
 
 spec fn Dispatcher.is_fresh(self, offer: Offer, now: Time) -> Bool {

@@ -161,6 +161,11 @@ pub fn Fleet.new(roster: Frozen<Roster>, timing: Timing) -> Fleet {
     every truck in result.trucks { truck.legs_done == 0 }
   }
 
+  // No crew begins the day with overtime.
+  claim if succeeds {
+    every truck in result.trucks { truck.route.ends_by(truck.route.crew.shift_end) }
+  }
+
   office = Dispatcher(roster, timing)
   var trucks = List<Truck>()
   for id in 0..roster.crews.size {

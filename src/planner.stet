@@ -150,6 +150,8 @@ fn quickest(route: Route, now: Time, order: [PickupId], deadline: Time) -> Route
     revised.carries_on(route, now) and pickups_on(revised.legs) == route.pickups_begun(now) + order
   }
 
+  claim if result is some(revised) { revised.ends_by(deadline) }
+
   start = route.next_free(now)
   gaps = ways_home(route, order)
   var tasks = List<Task>(), gap = 0, at = start.at, load_kg = start.load_kg
@@ -196,6 +198,7 @@ pub fn first_route(roster: Frozen<Roster>, truck: TruckId) -> Route? {
     identical(first.roster, roster)
       and roster.crews.get(truck) == first.crew
       and pickups_on(first.legs) == roster.own_pickups(truck)
+      and first.ends_by(first.crew.shift_end)
   }
 
   crew = roster.crews[truck]
@@ -233,6 +236,10 @@ pub fn Planner.quote(self, id: PickupId) -> Quote {
 pub fn Planner.route_with(self, id: PickupId) -> Route? {
   claim if result is some(revised) {
     revised.carries_on(@route, @now) and revised.adds(id, @route)
+  }
+
+  claim if result is some(revised) {
+    @route.roster.pickups[id].is_urgent or revised.ends_by(@route.crew.shift_end)
   }
 
   slot = @best_slot(id) catch Refusal(_) { return none }

@@ -37,7 +37,8 @@ pub type Route {
   }
   // The truck is never overloaded, or out after its shift and any overtime.
   claim every leg in @legs {
-    leg.end.load_kg <= @crew.capacity_kg and leg.end.time <= @crew.latest_finish()
+    leg.end.load_kg <= @crew.capacity_kg
+      and leg.end.time <= (@crew.overtime_until else @crew.shift_end)
   }
   // It ends the day at its depot, and empty.
   claim if @legs.last() is some(leg) { leg.end.at == @crew.depot and leg.end.load_kg == 0 }
@@ -99,6 +100,15 @@ pub spec fn Route.carries_on(self, earlier: Route, now: Time) -> Bool {
       if leg.has_begun(now) { @legs.get(i) == leg }
     })
     and (every i, leg in @legs { leg.start >= now or earlier.legs.get(i) == leg })
+}
+
+pub spec fn Route.ends_by(self, time: Time) -> Bool {
+  every leg in @legs { leg.end.time <= time }
+}
+
+// Whether this ends within the shift, or no later than `earlier` does.
+pub spec fn Route.adds_no_overtime(self, earlier: Route) -> Bool {
+  @ends_by(@crew.shift_end) or (earlier.legs.last() is some(leg) and @ends_by(leg.end.time))
 }
 
 // Whether this collects just what `earlier` does, in the same order, with `pickup` put in once.

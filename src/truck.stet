@@ -36,7 +36,15 @@ pub spec fn is_fair_revision(before: Route, after: Route, now: Time, message: To
     or (message is :award(award)
       and after.carries_on(before, now)
       and after.adds(award.pickup, before)
-      and after.finish(now) <= before.finish(now) + award.price.seconds)
+      and after.finish(now) <= before.finish(now) + award.price.seconds
+      and is_fair_overtime(before, after, award))
+}
+
+// Only an urgent pickup keeps a crew out after its shift, and it adds no overtime if none was bid.
+spec fn is_fair_overtime(before: Route, after: Route, award: Award) -> Bool {
+  is_urgent = before.roster.pickups.get(award.pickup) is some(pickup) and pickup.is_urgent
+  (is_urgent or after.ends_by(before.crew.shift_end))
+    and (award.price.overtime > 0 or after.adds_no_overtime(before))
 }
 
 // Returns none if the truck's own pickups don't fit.
@@ -49,6 +57,7 @@ pub fn Truck.of(roster: Frozen<Roster>, id: TruckId, timing: Timing) -> Truck? {
   }
 
   claim if result is some(truck) { truck.legs_done == 0 and truck.works_to(roster, id) }
+  claim if result is some(truck) { truck.route.ends_by(truck.route.crew.shift_end) }
 
   Truck {
     route: try planner.first_route(roster, id),
@@ -191,6 +200,8 @@ fn Truck.recheck(self, now: Time, award: Award) -> Route? {
   claim if result is some(revised) {
     revised.carries_on(@route, now) and revised.adds(award.pickup, @route)
   }
+
+  claim if result is some(revised) { is_fair_overtime(@route, revised, award) }
 
   if @logbook.is_broken { return none }
   revised = try Planner(@route, now).route_with(award.pickup)
