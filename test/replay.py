@@ -53,9 +53,20 @@ class Town:
                 for end, length in self.exits[at]:
                     heapq.heappush(queue, (time + length, end))
 
+    def has_taken_urgent(self, truck, rows):
+        own = {stop["street"] for stop in truck["route"]}
+        names = [match[1] for row in rows if (match := re.match(r"collect (.*) \(", row[-1]))]
+        return any(
+            name not in own and self.pickups[name, truck["waste"]].get("urgent") for name in names
+        )
+
     def replay(self, truck, rows, now):
         """Checks one truck's route, and yields the pickups that it collects."""
         at, time, load = truck["depot"], seconds(truck["shift"]["from"]), 0
+        limit = truck["shift"]["until"]
+        # A broken truck may have been kept late by an urgent street that it never reached.
+        if self.has_taken_urgent(truck, rows) or is_broken(rows):
+            limit = truck.get("overtime_until", limit)
         for row in rows:
             if row == [f"{truck.get('breaks_down_at')}:00", "broke down"]:
                 return
@@ -77,7 +88,7 @@ class Town:
             at, time = end, seconds(clock)
             assert progress == ("done" if time <= now else "planned"), row
             assert printed_load == f"{load} kg", row
-            assert load <= truck["capacity_kg"] and time <= seconds(truck["shift"]["until"]), row
+            assert load <= truck["capacity_kg"] and time <= seconds(limit), row
         assert at == truck["depot"] and load == 0, truck["name"]
 
 
@@ -193,6 +204,41 @@ def check_unfolding(scenario, times, *options):
         check_list(ledger, drivers, done, broken)
 
 
+def with_urgency(scenario, rng, share):
+    """The scenario with a share of urgent stops, and overtime for most of the crews."""
+    trucks = []
+    for truck in scenario["trucks"]:
+        route = [{**stop, "urgent": rng.random() < share} for stop in truck["route"]]
+        truck = {**truck, "route": route}
+        if not trucks or rng.random() < 0.8:
+            shift_end = seconds(truck["shift"]["until"]) // 60
+            truck["overtime_until"] = clock_at(shift_end + rng.randrange(90))
+        trucks.append(truck)
+    return {**scenario, "trucks": trucks}
+
+
+def check_urgent(scenario, *options):
+    """Checks the urgent streets and the overtime against the routes, and returns the overtime."""
+    _, now, sections = run(scenario, *options)
+    town, visits, overtime = Town(scenario), {}, []
+    for truck, rows in zip(scenario["trucks"], sections):
+        legs = [row for row in rows if row[-1] != "broke down"]
+        pickups = [row for row in legs if row[-1].startswith("collect ")]
+        for pickup, (clock, progress, *_) in zip(list(town.replay(truck, rows, now)), pickups):
+            when = f"at {clock}" if progress == "done" else f"for {clock}"
+            visits[pickup] = f"{progress} by {truck['name']} {when}"
+        if legs and (late := seconds(legs[-1][0]) - seconds(truck["shift"]["until"])) > 0:
+            overtime.append([truck["name"], f"{late // 60}m{late % 60:02}s"])
+
+    assert sections[-3] == [
+        [*pickup, visits.get(pickup, "on nobody's route")]
+        for pickup, stop in town.pickups.items()
+        if stop["urgent"]
+    ], options
+    assert sections[-2] == overtime, options
+    return overtime
+
+
 example = json.loads((pathlib.Path(__file__).parent / "../examples/town.json").read_text())
 for seed in range(30):
     check(example, "--seed", str(seed))
@@ -205,6 +251,13 @@ for seed in range(40):
 morning = [clock_at(minute) for minute in range(6 * 60, 10 * 60, 4)]
 for seed, loss in enumerate([0, 30, 60, 90]):
     check_unfolding(example, morning, "--seed", str(seed), "--loss", str(loss))
+
+overtime = []
+for seed in range(40):
+    day = with_urgency(example, random.Random(seed), share=0.5)
+    for until in [], ["--until", morning[seed]]:
+        overtime += check_urgent(day, "--seed", str(seed), *until)
+assert overtime
 
 # This city has 9,660 streets, and its 49 other trucks have time for all that the broken one left.
 assert check(grid.scenario(side=70, truck_count=50, breakdowns=1)) == []

@@ -19,8 +19,10 @@ expect_text() {
 }
 
 examples=$(dirname "$0")/../examples
-expect_exit 0 "$PROGRAM" "$examples/village.json"
-diff "$examples/village.out" out
+for name in village urgent; do
+  expect_exit 0 "$PROGRAM" "$examples/$name.json"
+  diff "$examples/$name.out" out
+done
 
 echo '{"streets": []}' > incomplete
 expect_exit 1 "$PROGRAM" incomplete
