@@ -1,7 +1,7 @@
 # Notes
 
 ## Open questions
-None.
+- **Should an expired bid count as it was made, even if its overtime was growing?** The order for stale bids says so, but parked crews could then wait for each other until an urgent street no longer fits. Rule 6 comes first, so today such a bid counts as having grown.
 
 ## Rules that must always hold
 1. Two crews are never sent for the same waste on the same street, and it's never collected twice, whatever the radio loses, delays or repeats.
