@@ -1,7 +1,8 @@
 # Notes
 
 ## Open questions
-- **Should an expired bid count as it was made, even if its overtime was growing?** The order for stale bids says so, but parked crews could then wait for each other until an urgent street no longer fits. Rule 6 comes first, so today such a bid counts as having grown.
+- **Should a backup be sent into overtime for a street that another crew would do without any?** The ticket says that it wins whatever the others bid, but doesn't name rule 14, which forbids this. So today the other crew wins.
+- **Should a backup's win wait for a silent crew that has yet to bid?** That crew could only win by rule 14, but the ticket doesn't name rule 9. So today the sale waits, for `patience_seconds` at most.
 
 ## Rules that must always hold
 1. Two crews are never sent for the same waste on the same street, and it's never collected twice, whatever the radio loses, delays or repeats.
@@ -18,6 +19,8 @@
 12. No crew parks after its shift unless it has taken an urgent street, and none parks after its `overtime_until`.
 13. While every crew answers in time, no ordinary street is sold ahead of an urgent one of its waste that's on sale and fits a crew.
 14. No crew is sent into overtime for a street while another has a fresh bid to do it without.
+15. A backup is awarded only streets that it has bid on.
+16. On a working radio, waiting for a backup never stalls the auction.
 
 ## Other rules
 - Weights and times are always the expected ones.
@@ -30,17 +33,25 @@
 - A crew takes an urgent street only if it then parks by its `overtime_until`, or by its shift's end if it has none. It takes an ordinary street only if it then parks by its shift's end, so one that's going into overtime takes no more of those.
 - A crew's overtime is how long after its shift's end the last leg of its printed route ends. So a parked crew's wait to go out again counts, and a broken truck's unfinished leg doesn't.
 - A winner that bid some overtime takes the street even if it would now add more. One that bid none and would now add some declines, and may bid again.
-- No ordinary street is sold while an urgent one of its waste is on sale with a fresh bid, or while the dispatcher is waiting, within its patience, for a bid on such a street or for the answer to its award. For rule 13, that wait lasts until the truck has been silent for `patience_seconds`, even if its last answer left it owing another.
+- No ordinary street is sold while an urgent one of its waste is on sale with a fresh bid, or while the dispatcher is waiting, within its patience, for a bid on such a street or for the answer to its award.
+- A bid that leaves a truck owing another renews only that hold for urgent streets, which for rule 13 lasts until the truck has been silent for `patience_seconds`. It doesn't renew the truck's other waits, including the wait for it as a backup.
 - An urgent street that every crew has refused holds up nothing, and a street that's already sold isn't taken back for one.
-- The bid that adds the least overtime wins first, and then the cheapest, though another split might collect more. That order also decides whose stale bid is waited for.
-- If a crew's overtime has grown from one bid to the next, as a parked crew's does, its expired bid counts as having grown by a second each second. Otherwise parked crews could wait for each other until the street no longer fits, against rule 6.
-- Only the streets that the last winner was lowest on wait for its new bid, so the street next to the one that it won can go to a dearer crew.
+- Backups aside, the bid that adds the least overtime wins first, and then the cheapest, though another split might collect more. That order also decides whose stale bid is waited for.
+- An expired bid whose overtime was growing from one bid to the next, as a parked crew's does, counts as having grown by a second each second. Otherwise parked crews could wait for each other until the street no longer fits, against rule 6.
+- Only the streets that the last winner's bid would have won, or that it's the backup for, wait for its new bid. So the street next to the one that it won can go to a dearer crew.
+- A street's backup is that of the truck that lists it in the scenario, whoever has held it since. Backups don't chain. Trucks may share a backup, or back each other.
+- A backup that bids on such a street wins it at its own bid, whatever the others bid, except by rule 14. If every bid adds overtime, the backup wins even with the most.
+- Streets sell in the usual order, each counted at the bid that would win it.
+- A street waits for its backup's bid, within the usual patience, also after each of the backup's awards and when its bid has expired. For rule 16, a bid with no overtime doesn't wait for a backup's bid that had some and has merely expired.
+- A backup's win waits for crews that have yet to bid, by rule 9. It waits for another crew's stale bid only if that had no overtime and the backup's has some.
+- A street is auctioned as if it had no backup if the backup has refused it, has broken down or is no longer asked about it, or has no fresh bid on it and has used up the dispatcher's patience.
+- A decline isn't a refusal, so a backup that declines an award and bids again wins again.
 - A street isn't resold while its award is unanswered, even overnight. It's left for tomorrow if the award never arrived.
 - Equal bids go to the truck that's listed first, and then to the street that's listed first in the routes.
 - A truck that has refused a street isn't asked about it again, and after its shift it's asked only about urgent streets, until its `overtime_until`.
 - The dispatcher waits `retry_seconds` only to repeat itself. A truck that has answered its latest call is called again as soon as there's a reason.
 - Once a truck has been silent for `patience_seconds`, the auction doesn't wait for it again until its patience is restored, so a dead radio is waited for once for each breakdown. Only these restore it:
-  - A bid, or an answer to an award.
+  - A bid that leaves it owing no other, or an answer to an award.
   - The first news of a breakdown that frees a street that the truck may bid on. The wait counts from then, and other streets of that waste may wait too.
   - A report that arrives while the truck owes no answer. One that arrives while it owes an answer neither lengthens the wait nor starts it again.
 - Rule 10 covers a street that's sold again after a decline, unless the silent truck reported while it owed no answer, even in the few seconds of an award. So a truck that can send but not hear may be waited for again at each such decline.
@@ -49,4 +60,5 @@
 - The day closes an hour after the latest shift or `overtime_until`.
 - An outage loses a message that's either sent or due during it.
 - A scenario is refused if it has an unknown field or name, repeats a name, lists a street twice for one waste, has a truck whose waste no dump takes or whose overtime ends before its shift does, or has a bid life shorter than the radio's slowest round trip.
+- A scenario is refused if a truck's backup is unknown, is the truck itself or carries another waste.
 - A scenario is refused for the first listed truck whose own route doesn't fit its shift without overtime, urgent or not. The error names the first street on that route that it can't reach from its depot or come back from. Failing that, it names the dumps, if the truck has something to unload and that's so of every dump for its waste. Otherwise it blames the shift.
