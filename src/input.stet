@@ -4,7 +4,7 @@ import ./city { City, Street }
 import ./clock { ClockText, Seconds, time_of }
 import ./protocol { Timing }
 import ./radio { Conditions, Outage }
-import ./roster { Crew, Dump, Kg, Pickup, Roster }
+import ./roster { Crew, Dump, Kg, Pickup, Roster, TruckId }
 import ./simulation { Breakdown, Scenario }
 
 pub data Invalid { message: Text }
@@ -33,6 +33,7 @@ data TruckEntry {
   shift: Period,
   overtime_until: ClockText? = none,
   route: List<PickupEntry>,
+  backup: Name? = none,
   breaks_down_at: ClockText? = none,
   radio_outages: List<Period> = [],
 }
@@ -90,7 +91,7 @@ fn check_bid_life(timing: Timing, conditions: Conditions) {
 }
 
 fn roster_of(document: Document) -> Roster {
-  _ = Names("truck", document.trucks.map(entry => entry.name))
+  truck_names = Names("truck", document.trucks.map(entry => entry.name))
   _ = Names("dump", document.dumps.map(entry => entry.name))
 
   var junction_names = Set<Text>()
@@ -112,12 +113,29 @@ fn roster_of(document: Document) -> Roster {
     unloading_seconds: entry.unloading_seconds,
   })
 
-  crews = document.trucks.map(entry => crew_of(entry, junctions, dumps))
+  crews = document.trucks.map(
+    entry => crew_of(entry, junctions, dumps, backup_of(entry, document.trucks, truck_names))
+  )
+
   pickups = pickups_of(document.trucks, streets)
   Roster { city: City(junction_names.keys(), streets), dumps, crews, pickups }
 }
 
-fn crew_of(entry: TruckEntry, junctions: Names, dumps: [Dump]) -> Crew {
+fn backup_of(entry: TruckEntry, trucks: [TruckEntry], names: Names) -> TruckId? {
+  name = try entry.backup
+  if name == entry.name {
+    fail Invalid { message: "{entry.name} can't be its own backup" }
+  }
+
+  backup = names.position(name)
+  if trucks[backup].waste != entry.waste {
+    fail Invalid { message: "{entry.name}'s backup doesn't carry {entry.waste}" }
+  }
+
+  backup
+}
+
+fn crew_of(entry: TruckEntry, junctions: Names, dumps: [Dump], backup: TruckId?) -> Crew {
   if not dumps.any(dump => dump.wastes.has(entry.waste)) {
     fail Invalid { message: "no dump takes {entry.waste}, which {entry.name} carries" }
   }
@@ -136,6 +154,7 @@ fn crew_of(entry: TruckEntry, junctions: Names, dumps: [Dump]) -> Crew {
     shift_start: time_of(entry.shift.from),
     shift_end,
     overtime_until,
+    backup,
   }
 }
 

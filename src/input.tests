@@ -70,6 +70,31 @@ test "overtime may end with the shift, but not before it" {
   expect complaint(`"depot": "b"`, "\"depot\": \"b\", \"overtime_until\": \"{until}\"") == answer
 }
 
+fn with_backup(scenario: Str, truck: Str, backup: Str) -> Text {
+  name = "\"name\": \"{truck}\""
+  scenario.replace(name, "{name}, \"backup\": \"{backup}\"")
+}
+
+test "a backup may be listed before or after its truck, and trucks may back each other" {
+  one_waste = valid
+    .replace(`"waste": "glass"`, `"waste": "refuse"`)
+    .replace(`"Elm", "kg": 50`, `"Oak", "kg": 50`)
+  backed = with_backup(one_waste, "Ada", "Bo")
+  expect parse(backed).roster.crews.map(crew => crew.backup) == [some(1), none]
+  expect parse(with_backup(backed, "Bo", "Ada")).roster.crews.map(crew => crew.backup)
+    == [some(1), some(0)]
+}
+
+test "a backup has to be another truck of the same waste" {
+  (backup, message) = each(
+    ("Zed", "there's no truck named Zed"),
+    ("Ada", "Ada can't be its own backup"),
+    ("Bo", "Ada's backup doesn't carry refuse"),
+  )
+
+  expect complaint(valid, with_backup(valid, "Ada", backup)) == message
+}
+
 test "a bid has to last for a round trip on the radio" {
   expect complaint(`"retry_seconds": 7`, `"bid_life_seconds": 10`) == "accepted"
   expect complaint(`"retry_seconds": 7`, `"bid_life_seconds": 9`)

@@ -129,6 +129,18 @@ test "a truck's own route has to fit without overtime, though it's urgent" with 
   })
 }
 
+test "a backup that's unknown, the truck itself or of another waste is refused" with scenarios {
+  (name, message) = each(
+    ("backup_unknown", "there's no truck named Zed"),
+    ("backup_itself", "Ada can't be its own backup"),
+    ("backup_other_waste", "Ada's backup doesn't carry refuse"),
+  )
+
+  with_tool(() => {
+    expect run_command("-", input: day_file("{name}.json")) == refused(1, message)
+  })
+}
+
 // The village, with a street that joins no other.
 fn village_and_isle() -> Text {
   isle = `{"name": "Isle Rd", "from": "Pier", "to": "Point", "drive_seconds": 60}`

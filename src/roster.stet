@@ -33,6 +33,7 @@ pub data Crew {
   shift_start: Time,
   shift_end: Time,
   overtime_until: Time? = none,
+  backup: TruckId? = none,  // the truck that has first call on this one's own pickups
 }
 
 // The latest that the crew may ever park.
