@@ -173,6 +173,18 @@ pub fn Bidder.may_beat(self, now: Time, pickup: PickupId, price: Price) -> Bool 
   last < price or (last == price and @must_bid_again)
 }
 
+// The same, where `price` is the backup's. A truck that has yet to bid is never passed over.
+pub fn Bidder.may_beat_backup(self, pickup: PickupId, price: Price) -> Bool {
+  last = @prices.get(pickup) else return not @refusals.has(pickup)
+  last.avoids_overtime_of(price)
+}
+
+// Whether this truck, as the pickup's backup, has a bid since its last award that loses to `price`.
+// An expired one counts, or the two trucks could wait for each other as their bids expired in turn.
+pub fn Bidder.yields_as_backup(self, pickup: PickupId, price: Price) -> Bool {
+  not @must_bid_again and @prices.get(pickup) is some(last) and price.avoids_overtime_of(last)
+}
+
 // A stale price is a guide to the truck's next bid only while its pickup stays on sale. One that
 // comes back may do so hours later, with the truck somewhere else.
 fn Bidder.forget_stale_prices(edit self, now: Time, pickups: [PickupId]) {

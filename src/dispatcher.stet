@@ -4,6 +4,9 @@
 // bid again before it wins more, since a street next to the one it won is now cheap and it has less
 // room. Meanwhile the pickups that it was lowest on are held back, and the others go on selling.
 // But no ordinary pickup is sold while an urgent one may still find a truck.
+//
+// A pickup's backup is waited for, and wins at any price, unless it would need overtime and another
+// truck wouldn't.
 import ./agreement { after_hearing }
 import ./bidder { Bidder }
 import ./clock { Time }
@@ -137,13 +140,21 @@ pub fn Dispatcher.tick(edit self, now: Time) -> List<(TruckId, ToTruck)> {
 
 // The unserved pickups that a truck might take, as far as the dispatcher knows.
 fn Dispatcher.lots_for(self, truck: TruckId, now: Time, unserved: [PickupId]) -> List<PickupId> {
+  if not @is_working(truck, now) { return [] }
+  unserved.filter(id => @is_asked_about(truck, now, id))
+}
+
+fn Dispatcher.is_working(self, truck: TruckId, now: Time) -> Bool {
+  not @bidders[truck].is_broken and now <= @roster.crews[truck].latest_finish()
+}
+
+fn Dispatcher.is_asked_about(self, truck: TruckId, now: Time, id: PickupId) -> Bool {
   crew = @roster.crews[truck]
-  heard = @bidders[truck]
-  if heard.is_broken or now > crew.latest_finish() { return [] }
-  unserved.filter(id => {
-    pickup = @roster.pickups[id]
-    not heard.refusals.has(id) and pickup.waste == crew.waste and now <= crew.deadline_for(pickup)
-  })
+  pickup = @roster.pickups[id]
+  @is_working(truck, now)
+    and not @bidders[truck].refusals.has(id)
+    and pickup.waste == crew.waste
+    and now <= crew.deadline_for(pickup)
 }
 
 fn Dispatcher.message_for(edit self, truck: TruckId, now: Time, pickups: [PickupId]) -> ToTruck? {
@@ -172,11 +183,13 @@ fn Dispatcher.may_take_urgent(self, truck: TruckId, now: Time, lots: [PickupId])
 fn Dispatcher.winning_offer(self, trucks: [TruckId], now: Time, lots: [List<PickupId>]) -> Offer? {
   claim if result is some(offer) { @is_fresh(offer, now) }
 
-  // No fresh bid would do the same pickup with less overtime.
+  // No fresh bid would do the same pickup with less overtime, unless the winner is its backup. Even
+  // that isn't sent into overtime while another truck would need none.
   claim if result is some(offer) {
     every truck in trucks {
       if lots[truck].has(offer.pickup) and @bidders[truck].price(now, offer.pickup) is some(price) {
         offer.price.overtime <= price.overtime
+          or (@roster.backup_for(offer.pickup) == offer.truck and price.overtime > 0)
       }
     }
   }
@@ -191,33 +204,36 @@ fn Dispatcher.winning_offer(self, trucks: [TruckId], now: Time, lots: [List<Pick
   }
 
   hold = Hold {
+    trucks,
+    lots,
     awaited: trucks.filter(truck => @bidders[truck].is_worth_waiting_for(now, lots[truck])),
     is_urgent_only: trucks.any(truck => @may_take_urgent(truck, now, lots[truck])),
   }
 
   var best: Offer? = none
   for done, truck in trucks {
-    invariant if best is some(offer) { not @is_held(hold, now, offer.pickup, offer.price) }
+    invariant if best is some(offer) { not @is_held(hold, now, offer) }
     invariant every other in trucks[..done] { @none_beats(best, hold, now, other, lots[other]) }
 
     for seen, pickup in lots[truck] {
-      invariant if best is some(offer) { not @is_held(hold, now, offer.pickup, offer.price) }
+      invariant if best is some(offer) { not @is_held(hold, now, offer) }
       invariant every other in trucks[..done] { @none_beats(best, hold, now, other, lots[other]) }
       invariant @none_beats(best, hold, now, truck, lots[truck][..seen])
 
       price = @bidders[truck].price(now, pickup) else continue
       if best is some(offer) and offer.price <= price { continue }
-      if @is_held(hold, now, pickup, price) { continue }
-      best = Offer { truck, pickup, price }
+      offer = Offer { truck, pickup, price }
+      if not @is_held(hold, now, offer) { best = offer }
     }
   }
 
-  // Whatever holds a price also holds any with more overtime, so no better bid was held back.
-  prove if best is some(offer) {
+  // Whatever holds a price also holds any with more overtime but the backup's, so no better bid was
+  // held back.
+  prove if best is some(offer) and @roster.backup_for(offer.pickup) != offer.truck {
     every truck in trucks {
       if @bidders[truck].price(now, offer.pickup) is some(price)
           and price.overtime < offer.price.overtime {
-        not @is_held(hold, now, offer.pickup, price)
+        not @is_held(hold, now, Offer { truck, pickup: offer.pickup, price })
       }
     }
   }
@@ -226,11 +242,45 @@ fn Dispatcher.winning_offer(self, trucks: [TruckId], now: Time, lots: [List<Pick
 }
 
 // What keeps a fresh bid from winning just now.
-data Hold { awaited: List<TruckId>, is_urgent_only: Bool }
+data Hold {
+  trucks: [TruckId],
+  lots: [List<PickupId>],
+  awaited: List<TruckId>,
+  is_urgent_only: Bool,
+}
 
-fn Dispatcher.is_held(self, hold: Hold, now: Time, pickup: PickupId, price: Price) -> Bool {
-  (hold.is_urgent_only and not @is_urgent(pickup))
-    or hold.awaited.any(rival => @bidders[rival].may_beat(now, pickup, price))
+fn Dispatcher.is_held(self, hold: Hold, now: Time, offer: Offer) -> Bool {
+  if hold.is_urgent_only and not @is_urgent(offer.pickup) { return true }
+  if @roster.backup_for(offer.pickup) is some(backup) {
+    if offer.truck == backup { return @is_backup_held(hold, now, offer) }
+    if @is_held_for_backup(hold, now, offer, backup) { return true }
+  }
+
+  hold.awaited.any(rival => @bidders[rival].may_beat(now, offer.pickup, offer.price))
+}
+
+// Whether the backup's own offer is beaten, or has to wait for another truck's bid.
+fn Dispatcher.is_backup_held(self, hold: Hold, now: Time, offer: Offer) -> Bool {
+  hold.awaited.any(rival => @bidders[rival].may_beat_backup(offer.pickup, offer.price))
+    or hold.trucks.any(
+      rival => @bidders[rival].price(now, offer.pickup) is some(price)
+        and price.avoids_overtime_of(offer.price)
+        and hold.lots[rival].has(offer.pickup)
+    )
+}
+
+// Whether another truck's offer is beaten by the backup's bid, or has to wait for it.
+fn Dispatcher.is_held_for_backup(
+  self,
+  hold: Hold,
+  now: Time,
+  offer: Offer,
+  backup: TruckId,
+) -> Bool {
+  heard = @bidders[backup]
+  (heard.price(now, offer.pickup) is not none or hold.awaited.has(backup))
+    and @is_asked_about(backup, now, offer.pickup)
+    and not heard.yields_as_backup(offer.pickup, offer.price)
 }
 
 // Whether none of the truck's fresh bids on these lots could win with less overtime than `best`.
@@ -245,7 +295,7 @@ spec fn Dispatcher.none_beats(
   every pickup in lots {
     if @bidders[truck].price(now, pickup) is some(price) {
       (best is some(offer) and offer.price.overtime <= price.overtime)
-        or @is_held(hold, now, pickup, price)
+        or @is_held(hold, now, Offer { truck, pickup, price })
     }
   }
 }

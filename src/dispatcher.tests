@@ -1,6 +1,6 @@
 import ./planner { Quote }
 import ./protocol { Bids, Report }
-import ./roster { Pickup }
+import ./roster { Crew, Pickup }
 import ./samples { crew_until, crew_with_overtime, pickup_on, straight_road, urgent_on }
 
 fn call(asked_at: Size, pickups: [PickupId]) -> ToTruck { :call(Call { asked_at, pickups }) }
@@ -11,8 +11,9 @@ fn bids(asked_at: Size, first: Quote, second: Quote) -> ToDispatcher {
 }
 
 // Truck 0 has left pickups 0 and 1, and trucks 1 and 2 were called at time 0. Truck 3 takes glass.
-fn after_call(second: Pickup = pickup_on(1)) -> Dispatcher {
-  crews = [crew_until(9000), crew_until(9000), crew_until(9000), crew_until(9000, "glass")]
+fn after_call(second: Pickup = pickup_on(1), backup: TruckId? = none) -> Dispatcher {
+  crew = crew_until(9000)
+  crews = [Crew { ..crew, backup }, crew, crew, crew_until(9000, "glass")]
   var office = Dispatcher(straight_road(crews, [pickup_on(0), second]), Timing {})
   expect office.tick(0).is_empty()
   expect office.receive(0, 0, :report(Report { collected: [], is_broken: true })) == :noted(1)
@@ -409,4 +410,55 @@ test "an urgent pickup waits for a truck that answers each call in time, but is 
   _ = office.receive(44, 1, :bids(Bids { asked_at: 40, quotes }))
   _ = office.receive(44, 2, :bids(Bids { asked_at: 4, quotes: [(0, :price(Price(10)))] }))
   expect time_of_sale(edit office, 44, 0) == 104
+}
+
+test "a backup wins at its own bid, unless it needs overtime and another truck doesn't" {
+  (rival, backup, winner) = each(
+    (Price(10), Price(900), 2),
+    (Price(10), Price(10), 2),
+    (Price(10, 1), Price(900), 2),
+    (Price(10, 1), Price(900, 600), 2),
+    (Price(900), Price(10, 1), 1),
+  )
+
+  var office = after_call(urgent_on(1), backup: 2)
+  _ = office.receive(1, 1, bids(0, :refusal(:no_time), :price(rival)))
+  _ = office.receive(1, 2, bids(0, :refusal(:no_time), :price(backup)))
+  _ = office.tick(1)
+  price = if winner == 2 { backup } else { rival }
+  expect office.ledger.statuses[1] == :awaiting(winner, Award { number: 1, pickup: 1, price })
+}
+
+// Truck 2 is the backup, and has won pickup 1 at time 1, though truck 1 bid least on pickup 0.
+fn after_backup_wins() -> Dispatcher {
+  var office = after_call(backup: 2)
+  _ = office.receive(1, 1, bids(0, :price(Price(10)), :price(Price(20))))
+  _ = office.receive(1, 2, bids(0, :price(Price(200)), :price(Price(100))))
+  _ = office.tick(1)
+  expect office.tick(2) == [(2, :award(won))]
+  office
+}
+
+test "a backup has a minute to answer its award, and another to bid again" {
+  var office = after_backup_wins()
+  has_accepted = each(false, true)
+  if has_accepted { _ = office.receive(50, 2, :accepted(won)) }
+  expect time_of_sale(edit office, 50, 0) == some(if has_accepted { 110 } else { 62 })
+  expect office.ledger.statuses[0].truck() == 1
+}
+
+test "a backup that declines and bids again wins again" {
+  var office = after_backup_wins()
+  _ = office.receive(4, 2, :declined(won))
+  _ = office.tick(4)
+  _ = office.receive(6, 2, bids(4, :price(Price(200)), :price(Price(150))))
+  _ = office.tick(6)
+  expect office.ledger.statuses
+    == [:unserved, :awaiting(2, Award { number: 2, pickup: 1, price: Price(150) })]
+}
+
+test "a backup's win waits a minute for a truck that has yet to bid" {
+  var office = after_call(backup: 2)
+  _ = office.receive(1, 2, bids(0, :price(Price(200)), :price(Price(100))))
+  expect time_of_sale(edit office, 1, 1) == 60
 }

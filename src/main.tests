@@ -129,6 +129,19 @@ test "a truck's own route has to fit without overtime, though it's urgent" with 
   })
 }
 
+test "a backup wins the streets that it has time for, though it's dearer" with scenarios {
+  name = each("backup_wins", "backup_full", "backup_urgent")
+  with_tool(() => expect_day(name))
+}
+
+test "a backup's dead radio doesn't hold up its streets for long" with scenarios {
+  with_tool(() => expect_day("backup_dead_radio", "- --until 06:07"))
+}
+
+test "the streets that a broken backup had won don't go on to its own backup" with scenarios {
+  with_tool(() => expect_day("backup_no_chain"))
+}
+
 test "a backup that's unknown, the truck itself or of another waste is refused" with scenarios {
   (name, message) = each(
     ("backup_unknown", "there's no truck named Zed"),

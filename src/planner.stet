@@ -24,6 +24,11 @@ Price is Ordered
 
 pub fn Price.new(seconds: Seconds, overtime: Seconds = 0) -> Price { Price { overtime, seconds } }
 
+// Whether this price adds no overtime, where the other adds some. Only that beats a backup's bid.
+pub fn Price.avoids_overtime_of(self, other: Price) -> Bool {
+  @overtime == 0 and other.overtime > 0
+}
+
 pub type Quote = price(Price) | refusal(Refusal)
 
 // A way from the truck to a gap runs forward, and a way from a gap to the depot is built backward.

@@ -49,6 +49,11 @@ pub fn Crew.overtime_at(self, finish: Time) -> Seconds { max(finish - @shift_end
 
 pub data Roster { city: City, dumps: List<Dump>, crews: List<Crew>, pickups: List<Pickup> }
 
+// A pickup's backup is that of the truck that began the day with it, whoever has held it since.
+pub fn Roster.backup_for(self, pickup: PickupId) -> TruckId? {
+  @crews[@pickups[pickup].truck].backup
+}
+
 // The pickups that a truck starts the day with, in the order that it visits them.
 pub fn Roster.own_pickups(self, truck: TruckId) -> List<PickupId> {
   claim every id: PickupId {
