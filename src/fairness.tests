@@ -26,25 +26,34 @@ pub fn Observer.expect_fair_sales(edit self, nodes: Fleet, now: Size) {
   for pickup, status in nodes.dispatcher.ledger.statuses {
     if status is :awaiting(winner, award) and not @awards_seen.has(award) {
       @awards_seen.add(award)
-      expect @passed_over(nodes, now, award).all(truck => truck == winner)
+      expect @passed_over(nodes, now, winner, award).all(truck => truck == winner)
     } else if status is not :unserved {
       @last_taken[pickup] = now
     }
   }
 }
 
-// The working crews that the dispatcher had no reason to think dearer than this award. A price is a
-// reason only if it was still within its life when the pickup came up for sale.
-fn Observer.passed_over(self, nodes: Fleet, now: Size, award: Award) -> List<Int> {
-  roster.Pickup { waste, is_urgent, .. } = nodes.dispatcher.roster.pickups[award.pickup]
+// The working crews that the dispatcher had no reason to think would lose to this award. A price is
+// a reason only if it was still within its life when the pickup came up for sale.
+fn Observer.passed_over(self, nodes: Fleet, now: Size, winner: Int, award: Award) -> List<Int> {
+  day = nodes.dispatcher.roster
+  roster.Pickup { waste, is_urgent, truck: owner, .. } = day.pickups[award.pickup]
   var trucks = List<Int>()
   for id, truck in nodes.trucks {
     crew = truck.route.crew
     last_call = if is_urgent { crew.overtime_until else crew.shift_end } else { crew.shift_end }
     if truck.logbook.is_broken or crew.waste != waste or now > last_call { continue }
     oldest = @last_taken[award.pickup] - nodes.dispatcher.bidders[id].timing.bid_life_seconds
+    contest = match day.crews[owner].backup {
+      some(backup) if backup == id => Contest.as_backup
+      some(backup) if backup == winner => Contest.against_backup
+      else => Contest.level
+    }
+
     has_lost = @overheard.any(
-      heard => heard.truck == id and heard.arrives_at <= now and loses_to(heard.bids, award, oldest)
+      heard => heard.truck == id
+        and heard.arrives_at <= now
+        and loses_to(heard.bids, award, oldest, contest)
     )
 
     if not has_lost { trucks.push(id) }
@@ -53,10 +62,17 @@ fn Observer.passed_over(self, nodes: Fleet, now: Size, award: Award) -> List<Int
   trucks
 }
 
-fn loses_to(bids: Bids, award: Award, oldest: Int) -> Bool {
+// How a crew stands to the winner.
+type Contest = level | as_backup | against_backup
+
+fn loses_to(bids: Bids, award: Award, oldest: Int, contest: Contest) -> Bool {
   bids.quotes.any(
     ((pickup, quote)) => pickup == award.pickup and match quote {
-      :price(price) => price >= award.price and bids.asked_at >= oldest
+      :price(price) => bids.asked_at >= oldest and match contest {
+        :level => price >= award.price
+        :as_backup => price.overtime > 0 and award.price.overtime == 0
+        :against_backup => price.overtime > 0 or award.price.overtime == 0
+      }
       :refusal(_) => true
     }
   )

@@ -4,7 +4,7 @@ import random
 import ./dispatcher { Dispatcher }
 import ./planner { Price, Quote }
 import ./protocol { Bids, Report, Timing, ToDispatcher, ToTruck }
-import ./samples { crew_until, pickup_on, straight_road }
+import ./samples { crew_until, pickup_on, straight_road, with_backups }
 
 const truck_count = 6
 const pickup_count = 5
@@ -79,6 +79,13 @@ fn Day.passed_over(self, pickup: Size) -> List<Size> {
   })
 }
 
+// The pickup's backup, if it has a bid on it or may still be waited for.
+fn Day.backup_in_play(self, pickup: Size) -> Size? {
+  backup = try @office.roster.crews[@office.roster.pickups[pickup].truck].backup
+  is_in_play = @has_price(backup, pickup) or @watches[backup].waited < @timing.patience_seconds
+  if is_in_play and @wanted(backup).has(pickup) { backup } else { none }
+}
+
 // Whether there's a bid for this waste, and no truck that may still be waited for.
 fn Day.is_sale_due(self, waste: Str) -> Bool {
   rivals = trucks.filter(truck => @office.roster.crews[truck].waste == waste)
@@ -94,7 +101,13 @@ fn Day.tick(edit self) -> List<(Size, ToTruck)> {
   messages = @office.tick(@now)
   sold = before.office.ledger.unserved()
     .filter(pickup => @office.ledger.statuses[pickup] is not :unserved)
-  for pickup in sold { expect before.passed_over(pickup) == [] }
+  for pickup in sold {
+    expect before.passed_over(pickup) == []
+    if before.backup_in_play(pickup) is some(backup) {
+      expect @office.ledger.statuses[pickup].truck() == backup
+    }
+  }
+
   for waste in ["refuse", "glass"] {
     if before.is_sale_due(waste) {
       expect sold.any(pickup => @office.roster.pickups[pickup].waste == waste)
@@ -204,6 +217,16 @@ test "that's so with urgent pickups too, and after a truck's shift" (seed: u32) 
   for _ in 0..5 {
     plain = random_day(edit rng)
     day = with_urgency(edit rng, plain)
+    run_day(edit rng, day)
+  }
+}
+
+test "that's so with backups too, and a backup that bids in time wins" (seed: u32) {
+  var rng = random.new(seed)
+  for _ in 0..5 {
+    var day = random_day(edit rng)
+    if rng.chance(0.5) { day = with_urgency(edit rng, day) }
+    day.office = Dispatcher(with_backups(edit rng, day.office.roster), day.timing)
     run_day(edit rng, day)
   }
 }

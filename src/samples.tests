@@ -114,3 +114,14 @@ pub fn with_urgency(edit rng: random.Rng, day: Frozen<Roster>) -> Frozen<Roster>
 
   Frozen.of(Roster { ..day, crews, pickups })
 }
+
+// The same town, where most trucks have a backup. Those may be shared, mutual or in a chain.
+pub fn with_backups(edit rng: random.Rng, day: Frozen<Roster>) -> Frozen<Roster> {
+  var crews = copy day.crews
+  for id, edit crew in crews {
+    backup = rng.below(day.crews.size)
+    if backup != id and day.crews[backup].waste == crew.waste { crew.backup = backup }
+  }
+
+  Frozen.of(Roster { ..day, crews })
+}

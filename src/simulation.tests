@@ -4,7 +4,8 @@ import ./fairness { Observer }
 import ./judge { fair_price }
 import ./roster { Crew, Pickup }
 import ./samples {
-  crew_until, crew_with_overtime, pickup_on, random_roster, straight_road, urgent_on, with_urgency,
+  crew_until, crew_with_overtime, pickup_on, random_roster, straight_road, urgent_on, with_backups,
+  with_urgency,
 }
 
 const clear = Conditions { loss_percent: 0, repeat_percent: 0, max_delay_seconds: 1 }
@@ -369,4 +370,57 @@ test "while crews answer in time, no ordinary street goes ahead of an urgent one
   }
 
   expect_urgent_first(scenario)
+}
+
+// Half of these days have urgent streets and overtime too.
+fn add_backups(edit rng: random.Rng, edit scenario: Scenario) {
+  if rng.chance(0.5) { make_urgent(edit rng, edit scenario) }
+  scenario.roster = with_backups(edit rng, scenario.roster)
+}
+
+test "waiting for a backup doesn't stall the auction, on a slow or a patchy radio" (seed: u32) {
+  var rng = random.new(seed)
+  var scenario = slow_day(edit rng)
+  add_backups(edit rng, edit scenario)
+  expect_no_stall(scenario, longest_rest(scenario, 0))
+
+  scenario.conditions.loss_percent = rng.between(1, 50)
+  scenario.timing.retry_seconds = rng.between(1, 3)
+  expect_no_stall(scenario, longest_rest(scenario, 80))
+}
+
+test "a backup loses only a street that it refused, or that another does without overtime" (
+  seed: u32,
+) {
+  var rng = random.new(seed)
+  var scenario = day_of_resales(edit rng)
+  add_backups(edit rng, edit scenario)
+  scenario.timing.patience_seconds = 3600
+  expect_fair_day(scenario)
+}
+
+test "a backup's ordinary street doesn't go ahead of an urgent one" (seed: u32) {
+  var rng = random.new(seed)
+  var scenario = day_of_resales(edit rng)
+  make_urgent(edit rng, edit scenario)
+  scenario.roster = with_backups(edit rng, scenario.roster)
+  scenario.timing.patience_seconds += 2 * scenario.conditions.max_delay_seconds
+  expect_urgent_first(scenario)
+}
+
+// Truck 2 is truck 0's backup, but is out of reach when the pickup is first sold.
+test "a street that's freed again goes to its own backup, and not to its last holder's" {
+  crew = crew_until(9000)
+  scenario = Scenario {
+    roster: straight_road(
+      [Crew { ..crew, backup: 2 }, Crew { ..crew, backup: 3 }, Crew { ..crew, depot: 6 }, crew],
+      [Pickup { ..pickup_on(1), loading_seconds: 1800 }],
+    ),
+    breakdowns: [Breakdown { truck: 0, at: 0 }, Breakdown { truck: 1, at: 1200 }],
+    conditions: clear,
+    outages: [Outage { truck: 2, from: 0, until: 600 }],
+  }
+
+  expect quietly(scenario, 1100).dispatcher.ledger.statuses == [:assigned(1)]
+  expect quietly(scenario, 1300).dispatcher.ledger.statuses == [:assigned(2)]
 }
