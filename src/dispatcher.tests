@@ -1,7 +1,10 @@
+import random
 import ./planner { Quote }
 import ./protocol { Bids, Report }
 import ./roster { Crew, Pickup }
-import ./samples { crew_until, crew_with_overtime, pickup_on, straight_road, urgent_on }
+import ./samples {
+  crew_until, crew_with_overtime, pickup_on, straight_road, urgent_on, with_backups,
+}
 
 fn call(asked_at: Size, pickups: [PickupId]) -> ToTruck { :call(Call { asked_at, pickups }) }
 
@@ -461,4 +464,78 @@ test "a backup's win waits a minute for a truck that has yet to bid" {
   var office = after_call(backup: 2)
   _ = office.receive(1, 2, bids(0, :price(Price(200)), :price(Price(100))))
   expect time_of_sale(edit office, 1, 1) == 60
+}
+
+// Truck 2 is the backup. In each pair, only one of the two bids is waited for.
+test "a backup and another truck never both wait for the other's expired bid" {
+  (rival, backup, winner) = each(
+    (Price(10), Price(900), 2),
+    (Price(10, 1), Price(900, 600), 2),
+    (Price(900), Price(10, 1), 1),
+  )
+
+  (expired, fresh) = each(((1, rival), (2, backup)), ((2, backup), (1, rival)))
+  var office = after_call(urgent_on(1), backup: 2)
+  _ = office.receive(1, expired.0, bids(0, :refusal(:no_time), :price(expired.1)))
+  for now in [1, 601] { _ = office.tick(now) }
+
+  _ = office.receive(602, fresh.0, bids(601, :refusal(:no_time), :price(fresh.1)))
+  expect time_of_sale(edit office, 602, 1) == some(if expired.0 == winner { 661 } else { 602 })
+  expect office.ledger.statuses[1].truck() == fresh.0
+}
+
+test "a broken truck's bid holds up nothing, whether it was the backup's or beat the backup's" {
+  (broken, overtime, winner) = each((2, 0, 1), (1, 60, 2))
+  var office = after_call(urgent_on(1), backup: 2)
+  _ = office.receive(1, 1, bids(0, :refusal(:no_time), :price(Price(10))))
+  _ = office.receive(1, 2, bids(0, :refusal(:no_time), :price(Price(90, overtime))))
+  _ = office.receive(1, broken, breakdown)
+  _ = office.tick(1)
+  expect office.ledger.statuses[1].truck() == winner
+}
+
+// The first sale once every bid is in, worked out a pickup at a time.
+fn model_sale(day: Roster, offers: [Offer]) -> Offer? {
+  var winners = List<Offer>()
+  for id, pickup in day.pickups {
+    on_it = offers.filter(offer => offer.pickup == id)
+    lowest = on_it.min_by(offer => (offer.price, offer.truck)) else continue
+    backup = on_it.first_where(offer => day.crews[pickup.truck].backup == offer.truck) else lowest
+    is_needless = backup.price.overtime > 0 and lowest.price.overtime == 0
+    winners.push(if is_needless { lowest } else { backup })
+  }
+
+  winners.min_by(
+    offer => (not day.pickups[offer.pickup].is_urgent, offer.price, offer.truck, offer.pickup)
+  )
+}
+
+// There are few prices, so ties are common.
+fn random_quote(edit rng: random.Rng, pickup: Pickup) -> Quote {
+  if rng.chance(0.3) { return :refusal(:no_time) }
+  :price(Price(rng.below(4), if pickup.is_urgent { rng.below(3) } else { 0 }))
+}
+
+test "pickups sell in the usual order, each counted at the bid that would win it" {
+  var rng = random.new(each(0..500))
+  pickups = List.filled_by(4, n => Pickup { ..pickup_on(n, n % 2), is_urgent: rng.chance(0.3) })
+  day = with_backups(edit rng, straight_road(List.filled(5, crew_until(9000)), pickups))
+  var office = Dispatcher(day, Timing {}), offers = List<Offer>()
+  for truck in 0..2 { _ = office.receive(0, truck, breakdown) }
+  _ = office.tick(0)
+  for truck in 2..5 {
+    var quotes = List<(PickupId, Quote)>()
+    for id, pickup in pickups {
+      quote = random_quote(edit rng, pickup)
+      quotes.push((id, quote))
+      if quote is :price(price) { offers.push(Offer { truck, pickup: id, price }) }
+    }
+
+    _ = office.receive(1, truck, :bids(Bids { asked_at: 0, quotes }))
+  }
+
+  _ = office.tick(1)
+  Offer { truck, pickup, price } =
+    model_sale(day, offers) else panic("each of these days has a bid")
+  expect office.ledger.statuses[pickup] == :awaiting(truck, Award { number: 1, pickup, price })
 }
