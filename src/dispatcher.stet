@@ -194,6 +194,13 @@ fn Dispatcher.winning_offer(self, trucks: [TruckId], now: Time, lots: [List<Pick
     }
   }
 
+  // While a backup is asked about the pickup, its fresh bid loses only to spare it overtime.
+  claim if result is some(offer)
+      and @passed_backup(offer, now) is some(backup)
+      and @bidders[backup].price(now, offer.pickup) is some(price) {
+    price.overtime > 0 and offer.price.overtime == 0
+  }
+
   // An ordinary pickup never wins while there's a fresh bid on an urgent one.
   claim if result is some(offer) and not @roster.pickups[offer.pickup].is_urgent {
     every truck in trucks {
@@ -227,17 +234,7 @@ fn Dispatcher.winning_offer(self, trucks: [TruckId], now: Time, lots: [List<Pick
     }
   }
 
-  // Whatever holds a price also holds any with more overtime but the backup's, so no better bid was
-  // held back.
-  prove if best is some(offer) and @roster.backup_for(offer.pickup) != offer.truck {
-    every truck in trucks {
-      if @bidders[truck].price(now, offer.pickup) is some(price)
-          and price.overtime < offer.price.overtime {
-        not @is_held(hold, now, Offer { truck, pickup: offer.pickup, price })
-      }
-    }
-  }
-
+  proof if best is some(offer) { no_better_bid_is_held(self, hold, now, offer) }
   best
 }
 
@@ -298,6 +295,43 @@ spec fn Dispatcher.none_beats(
         or @is_held(hold, now, Offer { truck, pickup, price })
     }
   }
+}
+
+// Unless the winner is the backup, the best bid that isn't held has the least overtime of all.
+proof fn no_better_bid_is_held(office: Dispatcher, hold: Hold, now: Time, best: Offer) {
+  require every truck in hold.trucks { truck < office.bidders.size and truck < hold.lots.size }
+  require not office.is_held(hold, now, best)
+  require every truck in hold.trucks { office.none_beats(best, hold, now, truck, hold.lots[truck]) }
+
+  spec pickup = best.pickup
+  spec backup = office.roster.backup_for(pickup)
+  claim backup == best.truck or every truck in hold.trucks {
+    if hold.lots[truck].has(pickup) and office.bidders[truck].price(now, pickup) is some(price) {
+      best.price.overtime <= price.overtime
+    }
+  }
+
+  if backup == best.truck or best.price.overtime == 0 { return }
+
+  // Backups aside, whatever holds a price also holds any with more overtime.
+  prove every truck in hold.trucks {
+    if backup != truck
+        and office.bidders[truck].price(now, pickup) is some(price)
+        and price.overtime < best.price.overtime {
+      not office.is_held(hold, now, Offer { truck, pickup, price })
+    }
+  }
+
+  // A truck that held the backup's bid would have held or beaten this one.
+  prove if backup is some(truck) and office.bidders[truck].price(now, pickup) is some(price) {
+    not office.is_backup_held(hold, now, Offer { truck, pickup, price })
+  }
+}
+
+// The backup for the offer's pickup, if that's another truck and is still asked about it.
+spec fn Dispatcher.passed_backup(self, offer: Offer, now: Time) -> TruckId? {
+  backup = try @roster.crews[@roster.pickups[offer.pickup].truck].backup
+  if backup != offer.truck and @is_asked_about(backup, now, offer.pickup) { backup } else { none }
 }
 
 spec fn Dispatcher.is_fresh(self, offer: Offer, now: Time) -> Bool {
