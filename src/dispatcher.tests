@@ -539,3 +539,21 @@ test "pickups sell in the usual order, each counted at the bid that would win it
     model_sale(day, offers) else panic("each of these days has a bid")
   expect office.ledger.statuses[pickup] == :awaiting(truck, Award { number: 1, pickup, price })
 }
+
+test "a backup is waited for after a win, though its last bid would lose for its overtime" {
+  crew = crew_until(9000)
+  day = straight_road([Crew { ..crew, backup: 2 }, crew, crew], [urgent_on(0), urgent_on(1)])
+  var office = Dispatcher(day, Timing {})
+  _ = office.receive(0, 0, breakdown)
+  _ = office.tick(0)
+  _ = office.receive(1, 1, bids(0, :price(Price(300)), :price(Price(400))))
+  _ = office.receive(1, 2, bids(0, :price(Price(200, 60)), :price(Price(100))))
+  expect time_of_sale(edit office, 1, 0) == 62 and office.ledger.is_awaiting(2, won)
+}
+
+test "a bid that leaves a backup owing another doesn't renew the wait for it" {
+  var office = after_call(backup: 2)
+  _ = office.receive(1, 1, bids(0, :price(Price(300)), :refusal(:no_time)))
+  _ = office.receive(50, 2, :bids(Bids { asked_at: 0, quotes: [(1, :refusal(:no_time))] }))
+  expect time_of_sale(edit office, 50, 0) == 60
+}
