@@ -45,7 +45,7 @@
 - A street waits for its backup's bid, within the usual patience, also after each of the backup's awards and when its bid has expired. For rule 16, a bid with no overtime doesn't wait for a backup's bid that had some and has merely expired.
 - A backup's win waits for crews that have yet to bid, by rule 9. It waits for another crew's stale bid only if that had no overtime and the backup's has some.
 - A street is auctioned as if it had no backup if the backup has refused it, has broken down or is no longer asked about it, or has no fresh bid on it and has used up the dispatcher's patience.
-- A decline isn't a refusal, so a backup that declines an award and bids again wins again.
+- A decline isn't a refusal, so a backup that declines an award and bids again wins again. On a slow radio, one that's driving away may do so many times, as rule 6 allows.
 - A street isn't resold while its award is unanswered, even overnight. It's left for tomorrow if the award never arrived.
 - Equal bids go to the truck that's listed first, and then to the street that's listed first in the routes.
 - A truck that has refused a street isn't asked about it again, and after its shift it's asked only about urgent streets, until its `overtime_until`.
