@@ -138,6 +138,11 @@ test "a backup's dead radio doesn't hold up its streets for long" with scenarios
   with_tool(() => expect_day("backup_dead_radio", "- --until 06:07"))
 }
 
+test "a backup's earlier bid loses its place if patience runs out, and not before" with scenarios {
+  name = each("backup_given_up", "backup_short_outage")
+  with_tool(() => expect_day(name))
+}
+
 test "the streets that a broken backup had won don't go on to its own backup" with scenarios {
   with_tool(() => expect_day("backup_no_chain"))
 }
