@@ -15,6 +15,30 @@ data Stopwatch {
   waited: Int = 0,                // seconds of owing an answer, since its patience was restored
   has_answered: Bool = false,     // since the last breakdown that freed a pickup for it
   bid_at: Map<Int, Int> = Map(),  // the latest call in which it priced each pickup
+  silence: Int = 0,               // like `waited`, but less what's been forgiven
+  is_given_up_on: Bool = false,   // patience has run out since its latest bid
+}
+
+fn Stopwatch.restore(edit self) {
+  @waited = 0
+  @silence = 0
+}
+
+fn Stopwatch.run_a_second(edit self, is_owing: Bool, timing: Timing) {
+  if is_owing {
+    @waited += 1
+    @silence += 1
+  } else if @has_answered {
+    @silence = 0
+  }
+
+  if @silence >= timing.patience_seconds { @is_given_up_on = true }
+}
+
+fn Stopwatch.hear_bids(edit self, bids: Bids, timing: Timing) {
+  for (pickup, _) in bids.quotes { @bid_at[pickup] = bids.asked_at }
+  if @silence >= timing.patience_seconds { @silence = 0 }
+  @is_given_up_on = false
 }
 
 data Day {
@@ -52,15 +76,13 @@ fn Day.deliver(edit self, sender: Size, message: ToDispatcher) {
   _ = @office.receive(@now, sender, message)
   if message is not :report(_) { @watches[sender].has_answered = true }
   match message {
-    :bids(bids) => for (pickup, _) in bids.quotes {
-      @watches[sender].bid_at[pickup] = bids.asked_at
-    }
-    :accepted(_) | :declined(_) => @watches[sender].waited = 0
+    :bids(bids) => @watches[sender].hear_bids(bids, @timing)
+    :accepted(_) | :declined(_) => @watches[sender].restore()
     :report(_) => {
-      if not @owes_answer(sender) { @watches[sender].waited = 0 }
+      if not @owes_answer(sender) { @watches[sender].restore() }
       for truck in trucks {
         if @wanted(truck).any(pickup => not on_sale.has(pickup)) {
-          @watches[truck].waited = 0
+          @watches[truck].restore()
           @watches[truck].has_answered = false
         }
       }
@@ -79,11 +101,30 @@ fn Day.passed_over(self, pickup: Size) -> List<Size> {
   })
 }
 
-// The pickup's backup, if it has a bid on it or may still be waited for.
-fn Day.backup_in_play(self, pickup: Size) -> Size? {
+// The pickup's backup, if it may bid on it.
+fn Day.backup(self, pickup: Size) -> Size? {
   backup = try @office.roster.crews[@office.roster.pickups[pickup].truck].backup
-  is_in_play = @has_price(backup, pickup) or @watches[backup].waited < @timing.patience_seconds
-  if is_in_play and @wanted(backup).has(pickup) { backup } else { none }
+  if @wanted(backup).has(pickup) { backup } else { none }
+}
+
+// A backup wins on a bid that it hasn't been given up on since. Otherwise the lowest bid does.
+fn Day.rightful_winner(self, pickup: Size) -> Size? {
+  if @backup(pickup) is some(backup)
+      and @has_price(backup, pickup)
+      and not @watches[backup].is_given_up_on {
+    return backup
+  }
+
+  bids = trucks.filter_map(truck => {
+    if not @wanted(truck).has(pickup) { return none }
+    some((try @office.bidders[truck].price(@now, pickup), truck))
+  })
+
+  (try bids.min()).1
+}
+
+fn Day.is_awaited(self, truck: Size) -> Bool {
+  @owes_answer(truck) and @watches[truck].waited < @timing.patience_seconds
 }
 
 // Whether there's a bid for this waste, and no truck that may still be waited for.
@@ -102,9 +143,11 @@ fn Day.tick(edit self) -> List<(Size, ToTruck)> {
   sold = before.office.ledger.unserved()
     .filter(pickup => @office.ledger.statuses[pickup] is not :unserved)
   for pickup in sold {
+    winner = @office.ledger.statuses[pickup].truck()
     expect before.passed_over(pickup) == []
-    if before.backup_in_play(pickup) is some(backup) {
-      expect @office.ledger.statuses[pickup].truck() == backup
+    expect winner == before.rightful_winner(pickup)
+    if before.backup(pickup) is some(backup) and before.is_awaited(backup) {
+      expect winner == backup
     }
   }
 
@@ -115,7 +158,7 @@ fn Day.tick(edit self) -> List<(Size, ToTruck)> {
   }
 
   for truck in trucks {
-    if before.owes_answer(truck) { @watches[truck].waited += 1 }
+    @watches[truck].run_a_second(before.owes_answer(truck), @timing)
   }
 
   for pickup, status in before.office.ledger.statuses {
@@ -161,17 +204,22 @@ fn random_answer(edit rng: random.Rng, message: ToTruck) -> ToDispatcher {
   }
 }
 
-data StandIn { report: Report = Report { collected: [], is_broken: false }, is_deaf: Bool = false }
+data StandIn {
+  switch_chance: F64 = 0.02,  // that it goes deaf, or hears again, in any one second
+  breakdown_chance: F64 = 0.005,
+  report: Report = Report { collected: [], is_broken: false },
+  is_deaf: Bool = false,
+}
 
 // It may collect a pickup whose award it hasn't answered, as a truck does if its answer is lost.
 fn StandIn.live_a_second(edit self, edit rng: random.Rng, truck: Size, office: Dispatcher) {
-  if rng.chance(0.02) { @is_deaf = not @is_deaf }
+  if rng.chance(@switch_chance) { @is_deaf = not @is_deaf }
   if @report.is_broken { return }
   for pickup, status in office.ledger.statuses {
     if status.truck() == truck and rng.chance(0.005) { @report.collected.push_unique(pickup) }
   }
 
-  @report.is_broken = rng.chance(0.005)
+  @report.is_broken = rng.chance(@breakdown_chance)
 }
 
 fn with_urgency(edit rng: random.Rng, day: Day) -> Day {
@@ -185,11 +233,15 @@ fn with_urgency(edit rng: random.Rng, day: Day) -> Day {
   Day { ..day, office: Dispatcher(straight_road(crews, pickups), day.timing) }
 }
 
-fn run_day(edit rng: random.Rng, take day: Day) {
+fn run_day(
+  edit rng: random.Rng,
+  take day: Day,
+  take stand_ins: List<StandIn> = List.filled(truck_count, StandIn {}),
+  until: Size = day_seconds,
+) {
   var answers = List<(Size, ToDispatcher)>()
-  var stand_ins = List.filled(truck_count, StandIn {})
   report_chance = [0.02, 0.1, 1.0][rng.below(3)]
-  while day.now < day_seconds {
+  while day.now < until {
     var arrivals = answers
     for truck in trucks {
       edit stand_in = stand_ins[truck]
@@ -229,4 +281,26 @@ test "that's so with backups too, and a backup that bids in time wins" (seed: u3
     day.office = Dispatcher(with_backups(edit rng, day.office.roster), day.timing)
     run_day(edit rng, day)
   }
+}
+
+// Three trucks break down in quick succession, and are backed by the other three. Bids last all
+// day, so one is often still fresh when patience with its truck runs out.
+fn run_crowded_day(edit rng: random.Rng) {
+  var crews = List.filled(truck_count, crew_until(day_seconds))
+  for edit crew in crews[..3] { crew.backup = rng.between(3, 5) }
+  pickups = List.filled_by(pickup_count, block => pickup_on(block, block % 3))
+  timing = Timing { retry_seconds: rng.between(1, 5), patience_seconds: rng.between(1, 12) }
+  stand_ins = trucks.map(truck => StandIn {
+    switch_chance: 0.1,
+    breakdown_chance: if truck < 3 { 0.1 } else { 0.005 },
+    is_deaf: rng.chance(0.3),
+  })
+
+  day = Day { office: Dispatcher(straight_road(crews, pickups), timing), timing }
+  run_day(edit rng, day, stand_ins, until: 60)
+}
+
+test "once a backup is given up on, its earlier bids win only if they're the lowest" (seed: u32) {
+  var rng = random.new(seed)
+  for _ in 0..25 { run_crowded_day(edit rng) }
 }
