@@ -16,6 +16,7 @@ pub type Bidder {
   owing_since: Time? = none,    // when the dispatcher began to need an answer
   earlier_waits: Int = 0,       // seconds of patience that were used up before that
   answered_at: Time? = none,    // its latest answer, unless a breakdown has freed pickups since
+  give_up_at: Time? = none,     // when patience runs out, or first did since its latest bid
   next_try: Time = 0,
   is_overtime_growing: Bool = false,  // from one bid to the next, since its last award
   pub readonly timing: Timing,
@@ -63,6 +64,9 @@ pub fn Bidder.hear_bids(edit self, now: Time, bids: Bids) {
   is_current = @is_current(bids)
   if is_current {
     if not @must_bid_again and @adds_more_overtime(bids) { @is_overtime_growing = true }
+
+    // A late copy of its last bid isn't its next one.
+    if @must_bid_again or bids.asked_at > @priced_at { @give_up_at = none }
     @prices.clear()
     @must_bid_again = false
     @priced_at = bids.asked_at
@@ -148,6 +152,19 @@ fn Bidder.is_within_patience(self, now: Time) -> Bool {
   @owing_since is some(since) and @earlier_waits + (now - since) < @timing.patience_seconds
 }
 
+// Whether patience with the truck has run out since its latest bid, even if it's been restored.
+pub fn Bidder.was_given_up_on(self, now: Time) -> Bool { @give_up_at is some(time) and time <= now }
+
+// When the dispatcher will give up on a truck that owes an answer. A bid that came after the wait
+// had ended gets a wait of its own, which holds up nothing.
+fn Bidder.end_of_patience(self, now: Time) -> Time {
+  if @owing_since is some(since) and @is_within_patience(now) {
+    return since + @timing.patience_seconds - @earlier_waits
+  }
+
+  @give_up_at else (now + @timing.patience_seconds)
+}
+
 // Whether the truck has been silent for less than the dispatcher's patience. One that answers every
 // call can still outlast a wait, if each answer leaves it owing a bid on something new.
 pub fn Bidder.is_in_touch(self, now: Time) -> Bool {
@@ -211,6 +228,10 @@ pub fn Bidder.take_turn(edit self, now: Time, pickups: [PickupId]) -> Bool {
         @owing_since = none
       }
     }
+  }
+
+  if not @was_given_up_on(now) {
+    @give_up_at = if is_owing { @end_of_patience(now) } else { none }
   }
 
   // Bids are renewed halfway through their life, so that no sale has to wait for that.

@@ -6,7 +6,7 @@
 // But no ordinary pickup is sold while an urgent one may still find a truck.
 //
 // A pickup's backup is waited for, and wins at any price, unless it would need overtime and another
-// truck wouldn't.
+// truck wouldn't. A bid from before the dispatcher gave up on it counts as any other truck's.
 import ./agreement { after_hearing }
 import ./bidder { Bidder }
 import ./clock { Time }
@@ -183,18 +183,19 @@ fn Dispatcher.may_take_urgent(self, truck: TruckId, now: Time, lots: [PickupId])
 fn Dispatcher.winning_offer(self, trucks: [TruckId], now: Time, lots: [List<PickupId>]) -> Offer? {
   claim if result is some(offer) { @is_fresh(offer, now) }
 
-  // No fresh bid would do the same pickup with less overtime, unless the winner is its backup. Even
-  // that isn't sent into overtime while another truck would need none.
+  // No fresh bid on the same pickup is lower, unless the winner has a backup's place. Even that
+  // isn't sent into overtime while another truck would need none.
   claim if result is some(offer) {
     every truck in trucks {
       if lots[truck].has(offer.pickup) and @bidders[truck].price(now, offer.pickup) is some(price) {
-        offer.price.overtime <= price.overtime
-          or (@roster.backup_for(offer.pickup) == offer.truck and price.overtime > 0)
+        offer.price <= price
+          or (@favored_truck(offer.pickup, now) == offer.truck
+            and (offer.price.overtime == 0 or price.overtime > 0))
       }
     }
   }
 
-  // While a backup is asked about the pickup, its fresh bid loses only to spare it overtime.
+  // While a backup has its place and is asked, its fresh bid loses only to spare it overtime.
   claim if result is some(offer)
       and @passed_backup(offer, now) is some(backup)
       and @bidders[backup].price(now, offer.pickup) is some(price) {
@@ -249,11 +250,25 @@ data Hold {
 fn Dispatcher.is_held(self, hold: Hold, now: Time, offer: Offer) -> Bool {
   if hold.is_urgent_only and not @is_urgent(offer.pickup) { return true }
   if @roster.backup_for(offer.pickup) is some(backup) {
-    if offer.truck == backup { return @is_backup_held(hold, now, offer) }
-    if @is_held_for_backup(hold, now, offer, backup) { return true }
+    if offer.truck == backup {
+      if not @bidders[backup].was_given_up_on(now) { return @is_backup_held(hold, now, offer) }
+
+      // A lower bid may be held for the backup's next one, and this mustn't win meanwhile.
+      if @is_outbid(hold, now, offer) { return true }
+    } else if @is_held_for_backup(hold, now, offer, backup) {
+      return true
+    }
   }
 
   hold.awaited.any(rival => @bidders[rival].may_beat(now, offer.pickup, offer.price))
+}
+
+fn Dispatcher.is_outbid(self, hold: Hold, now: Time, offer: Offer) -> Bool {
+  hold.trucks.any(
+    rival => @bidders[rival].price(now, offer.pickup) is some(price)
+      and (price, rival) < (offer.price, offer.truck)
+      and hold.lots[rival].has(offer.pickup)
+  )
 }
 
 // Whether the backup's own offer is beaten, or has to wait for another truck's bid.
@@ -275,12 +290,13 @@ fn Dispatcher.is_held_for_backup(
   backup: TruckId,
 ) -> Bool {
   heard = @bidders[backup]
-  (heard.price(now, offer.pickup) is not none or hold.awaited.has(backup))
+  has_bid = heard.price(now, offer.pickup) is not none and not heard.was_given_up_on(now)
+  (has_bid or hold.awaited.has(backup))
     and @is_asked_about(backup, now, offer.pickup)
     and not heard.yields_as_backup(offer.pickup, offer.price)
 }
 
-// Whether none of the truck's fresh bids on these lots could win with less overtime than `best`.
+// Whether none of the truck's fresh bids on these lots could win for less than `best`.
 spec fn Dispatcher.none_beats(
   self,
   best: Offer?,
@@ -291,13 +307,13 @@ spec fn Dispatcher.none_beats(
 ) -> Bool {
   every pickup in lots {
     if @bidders[truck].price(now, pickup) is some(price) {
-      (best is some(offer) and offer.price.overtime <= price.overtime)
+      (best is some(offer) and offer.price <= price)
         or @is_held(hold, now, Offer { truck, pickup, price })
     }
   }
 }
 
-// Unless the winner is the backup, the best bid that isn't held has the least overtime of all.
+// Unless it has a backup's place, the best bid that isn't held is the lowest on its pickup.
 proof fn no_better_bid_is_held(office: Dispatcher, hold: Hold, now: Time, best: Offer) {
   require every truck in hold.trucks { truck < office.bidders.size and truck < hold.lots.size }
   require not office.is_held(hold, now, best)
@@ -305,32 +321,40 @@ proof fn no_better_bid_is_held(office: Dispatcher, hold: Hold, now: Time, best: 
 
   spec pickup = best.pickup
   spec backup = office.roster.backup_for(pickup)
-  claim backup == best.truck or every truck in hold.trucks {
+  claim office.favored_truck(pickup, now) == best.truck or every truck in hold.trucks {
     if hold.lots[truck].has(pickup) and office.bidders[truck].price(now, pickup) is some(price) {
-      best.price.overtime <= price.overtime
+      best.price <= price
     }
   }
 
-  if backup == best.truck or best.price.overtime == 0 { return }
+  if backup == best.truck { return }
 
-  // Backups aside, whatever holds a price also holds any with more overtime.
+  // Backups aside, whatever holds a price also holds any higher one.
   prove every truck in hold.trucks {
     if backup != truck
         and office.bidders[truck].price(now, pickup) is some(price)
-        and price.overtime < best.price.overtime {
+        and price < best.price {
       not office.is_held(hold, now, Offer { truck, pickup, price })
     }
   }
 
   // A truck that held the backup's bid would have held or beaten this one.
-  prove if backup is some(truck) and office.bidders[truck].price(now, pickup) is some(price) {
-    not office.is_backup_held(hold, now, Offer { truck, pickup, price })
+  prove if backup is some(truck)
+      and office.bidders[truck].price(now, pickup) is some(price)
+      and price < best.price {
+    not office.is_held(hold, now, Offer { truck, pickup, price })
   }
 }
 
-// The backup for the offer's pickup, if that's another truck and is still asked about it.
+// The truck whose bid on this pickup has a backup's place.
+spec fn Dispatcher.favored_truck(self, pickup: PickupId, now: Time) -> TruckId? {
+  backup = try @roster.crews[@roster.pickups[pickup].truck].backup
+  if @bidders[backup].was_given_up_on(now) { none } else { backup }
+}
+
+// That truck for the offer's pickup, if it's another truck and is still asked about it.
 spec fn Dispatcher.passed_backup(self, offer: Offer, now: Time) -> TruckId? {
-  backup = try @roster.crews[@roster.pickups[offer.pickup].truck].backup
+  backup = try @favored_truck(offer.pickup, now)
   if backup != offer.truck and @is_asked_about(backup, now, offer.pickup) { backup } else { none }
 }
 

@@ -557,3 +557,50 @@ test "a bid that leaves a backup owing another doesn't renew the wait for it" {
   _ = office.receive(50, 2, :bids(Bids { asked_at: 0, quotes: [(1, :refusal(:no_time))] }))
   expect time_of_sale(edit office, 50, 0) == 60
 }
+
+fn bid_on_first(asked_at: Size, seconds: clock.Seconds) -> ToDispatcher {
+  :bids(Bids { asked_at, quotes: [(0, :price(Price(seconds)))] })
+}
+
+// Truck 1 has bid 100 for pickup 0, and truck 2, its backup, has bid too. Silent truck 5 holds up
+// the sale until time 100, as there were more breakdowns at 10 and 40. The backup wasn't asked
+// about the last, so it's given up on at 70, which is when this ends.
+fn after_giving_up(backup_bid: clock.Seconds) -> Dispatcher {
+  crew = crew_until(9000)
+  crews = [Crew { ..crew, backup: 2 }, crew, crew_with_overtime(30, 9000), crew, crew, crew]
+  pickups = [urgent_on(0), urgent_on(1, truck: 3), pickup_on(2, truck: 4), urgent_on(3, truck: 5)]
+  var office = Dispatcher(straight_road(crews, pickups), Timing {})
+  for now in 0..=70 {
+    match now {
+      0 => _ = office.receive(now, 0, breakdown)
+      1 => _ = office.receive(now, 1, bid_on_first(0, 100))
+      2 => _ = office.receive(now, 2, bid_on_first(0, backup_bid))
+      10 => _ = office.receive(now, 3, breakdown)
+      40 => _ = office.receive(now, 4, breakdown)
+      else => {}
+    }
+
+    _ = office.tick(now)
+  }
+
+  office
+}
+
+test "a bid from before a backup was given up on wins only as any other truck's would" {
+  (backup_bid, winner) = each((99, 2), (100, 1), (101, 1))
+  var office = after_giving_up(backup_bid)
+  expect time_of_sale(edit office, 71, 0) == 100 and office.ledger.statuses[0].truck() == winner
+}
+
+test "a backup's next bid has its place again, though it owes more, but a late copy doesn't" {
+  (asked_at, winner) = each((10, 2), (0, 1))
+  var office = after_giving_up(900)
+  _ = office.receive(71, 2, bid_on_first(asked_at, 900))
+  expect time_of_sale(edit office, 71, 0) == 100 and office.ledger.statuses[0].truck() == winner
+}
+
+test "a breakdown has a backup waited for again, but doesn't give its earlier bid its place back" {
+  var office = after_giving_up(900)
+  _ = office.receive(71, 5, breakdown)
+  expect time_of_sale(edit office, 71, 0) == 131 and office.ledger.statuses[0].truck() == 1
+}
