@@ -143,6 +143,11 @@ test "a backup's earlier bid loses its place if patience runs out, and not befor
   with_tool(() => expect_day(name))
 }
 
+test "a backup loses its place for a street at its third decline, and not before" with scenarios {
+  name = each("backup_declines_thrice", "backup_declines_twice")
+  with_tool(() => expect_day(name))
+}
+
 test "the streets that a broken backup had won don't go on to its own backup" with scenarios {
   with_tool(() => expect_day("backup_no_chain"))
 }
