@@ -3,7 +3,7 @@
 import random
 import ./dispatcher { Dispatcher }
 import ./planner { Price, Quote }
-import ./protocol { Bids, Report, Timing, ToDispatcher, ToTruck }
+import ./protocol { Award, Bids, Report, Timing, ToDispatcher, ToTruck }
 import ./samples { crew_until, pickup_on, straight_road, with_backups }
 
 const truck_count = 6
@@ -47,6 +47,7 @@ data Day {
   now: Size = 0,
   watches: List<Stopwatch> = List.filled(truck_count, Stopwatch {}),
   last_taken: List<Int> = List.filled(pickup_count, 0),  // when each pickup last wasn't on sale
+  declines: Set<(Size, Award)> = Set(),
 }
 
 // The pickups on sale that the truck may bid on.
@@ -74,6 +75,7 @@ fn Day.owes_answer(self, truck: Size) -> Bool {
 fn Day.deliver(edit self, sender: Size, message: ToDispatcher) {
   on_sale = @office.ledger.unserved()
   _ = @office.receive(@now, sender, message)
+  if message is :declined(award) { @declines.add((sender, award)) }
   if message is not :report(_) { @watches[sender].has_answered = true }
   match message {
     :bids(bids) => @watches[sender].hear_bids(bids, @timing)
@@ -101,10 +103,11 @@ fn Day.passed_over(self, pickup: Size) -> List<Size> {
   })
 }
 
-// The pickup's backup, if it may bid on it.
+// The pickup's backup, if it may bid on it and hasn't declined three awards of it.
 fn Day.backup(self, pickup: Size) -> Size? {
   backup = try @office.roster.crews[@office.roster.pickups[pickup].truck].backup
-  if @wanted(backup).has(pickup) { backup } else { none }
+  declined = @declines.count(((truck, award)) => truck == backup and award.pickup == pickup)
+  if declined < 3 and @wanted(backup).has(pickup) { backup } else { none }
 }
 
 // A backup wins on a bid that it hasn't been given up on since. Otherwise the lowest bid does.
@@ -241,6 +244,7 @@ fn run_day(
 ) {
   var answers = List<(Size, ToDispatcher)>()
   report_chance = [0.02, 0.1, 1.0][rng.below(3)]
+  repeat_chance = [0.0, 0.5][rng.below(2)]
   while day.now < until {
     var arrivals = answers
     for truck in trucks {
@@ -249,6 +253,7 @@ fn run_day(
       if rng.chance(report_chance) { arrivals.push((truck, :report(stand_in.report))) }
     }
 
+    arrivals += arrivals.filter(_ => rng.chance(repeat_chance))
     rng.shuffle(edit arrivals)
     for (truck, message) in arrivals { day.deliver(truck, message) }
     heard = day.tick().filter(((truck, _)) => not stand_ins[truck].is_deaf)
