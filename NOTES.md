@@ -21,7 +21,7 @@
 14. No crew is sent into overtime for a street while another has a fresh bid to do it without.
 15. A backup is awarded only streets that it has bid on.
 16. On a working radio, waiting for a backup never stalls the auction.
-17. A backup never beats a lower fresh bid on a bid from before it was given up on. Otherwise it keeps its place.
+17. A backup never beats a lower fresh bid on a bid from before it was given up on, or for a street that it has declined three times. Otherwise it keeps its place.
 
 ## Other rules
 - Weights and times are always the expected ones.
@@ -48,7 +48,7 @@
 - A street is auctioned as if it had no backup if the backup has refused it, has broken down or is no longer asked about it, or has used up the dispatcher's patience and has made no fresh bid on it since.
 - A backup is given up on when the wait for it runs out, even if it made a bid meanwhile that left it owing another. If such a bid comes after that, it keeps its place until the backup has owed an answer for `patience_seconds` more.
 - Only a bid in answer to a later call gives a backup its place back, and not a late copy of its last one. If its patience is restored first, lower bids wait for it again, and its earlier bid still can't beat them.
-- A decline isn't a refusal, so a backup that declines an award and bids again wins again. On a slow radio, one that's driving away may do so many times, as rule 6 allows.
+- A decline isn't a refusal, so a backup that declines an award and bids again wins again. Once it has declined three awards of one street, however it won them, that street is auctioned for the rest of the day as if it had no backup. Repeats of one decline count once.
 - A street isn't resold while its award is unanswered, even overnight. It's left for tomorrow if the award never arrived.
 - Equal bids go to the truck that's listed first, and then to the street that's listed first in the routes.
 - A truck that has refused a street isn't asked about it again, and after its shift it's asked only about urgent streets, until its `overtime_until`.

@@ -9,6 +9,7 @@ pub type Bidder {
   pub readonly award: Award? = none,  // the one that it hasn't answered yet
   // A refusal never goes stale, since a truck only gains work and loses time.
   pub readonly refusals: Map<PickupId, Refusal> = Map(),
+  declines: Map<PickupId, Int> = Map(),
   prices: Map<PickupId, Price> = Map(),
   must_bid_again: Bool = true,  // it hasn't bid yet, or not since its last award
   priced_at: Time = 0,          // prices from any earlier call are out of date
@@ -99,6 +100,13 @@ pub fn Bidder.hear_decision(edit self, now: Time, award: Award) {
   @answered_at = now
   @restore_patience()
 }
+
+pub fn Bidder.count_decline(edit self, pickup: PickupId) {
+  @declines[pickup] = @declines_of(pickup) + 1
+}
+
+// How many awards of the pickup the truck has declined today.
+pub fn Bidder.declines_of(self, pickup: PickupId) -> Int { @declines.get(pickup) else 0 }
 
 pub fn Bidder.hear_breakdown(edit self) { @is_broken = true }
 

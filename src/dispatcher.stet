@@ -6,7 +6,8 @@
 // But no ordinary pickup is sold while an urgent one may still find a truck.
 //
 // A pickup's backup is waited for, and wins at any price, unless it would need overtime and another
-// truck wouldn't. A bid from before the dispatcher gave up on it counts as any other truck's.
+// truck wouldn't. A bid from before the dispatcher gave up on it counts as any other truck's, and
+// so does its bid on a pickup that it keeps declining.
 import ./agreement { after_hearing }
 import ./bidder { Bidder }
 import ./clock { Time }
@@ -14,6 +15,9 @@ import ./ledger { Ledger }
 import ./planner { Price }
 import ./protocol { Award, Call, Report, Timing, ToDispatcher, ToTruck }
 import ./roster { PickupId, Roster, TruckId }
+
+// A pickup has no backup once that has declined this many awards of it.
+const backup_decline_limit = 3
 
 pub type Dispatcher {
   pub readonly ledger: Ledger,
@@ -57,11 +61,24 @@ pub fn Dispatcher.receive(edit self, now: Time, truck: TruckId, message: ToDispa
 
   claim result is none or result is some(:noted(_))
 
+  // A decline counts only while its award is open, and so only once.
+  claim every id, heard in old @bidders {
+    every pickup: PickupId {
+      @bidders[id].declines_of(pickup)
+        == heard.declines_of(pickup) + Int(
+          id == truck
+            and message is :declined(award)
+            and award.pickup == pickup
+            and (old @ledger).is_awaiting(truck, award)
+        )
+    }
+  }
+
   if message is :accepted(award) | :declined(award) { @bidders[truck].hear_decision(now, award) }
   match message {
     :bids(bids) => @bidders[truck].hear_bids(now, bids)
     :accepted(award) => @ledger.record_accepted(truck, award)
-    :declined(award) => @ledger.record_declined(truck, award)
+    :declined(award) => @hear_decline(truck, award)
     :report(report) => {
       @hear_report(now, truck, report)
       return :noted(report.revision())
@@ -69,6 +86,11 @@ pub fn Dispatcher.receive(edit self, now: Time, truck: TruckId, message: ToDispa
   }
 
   none
+}
+
+fn Dispatcher.hear_decline(edit self, truck: TruckId, award: Award) {
+  if @ledger.is_awaiting(truck, award) { @bidders[truck].count_decline(award.pickup) }
+  @ledger.record_declined(truck, award)
 }
 
 // A report never restores patience with a truck that owes an answer, or one that couldn't hear the
@@ -239,6 +261,11 @@ fn Dispatcher.winning_offer(self, trucks: [TruckId], now: Time, lots: [List<Pick
   best
 }
 
+fn Dispatcher.backup_for(self, pickup: PickupId) -> TruckId? {
+  backup = try @roster.backup_for(pickup)
+  if @bidders[backup].declines_of(pickup) < backup_decline_limit { backup } else { none }
+}
+
 // What keeps a fresh bid from winning just now.
 data Hold {
   trucks: [TruckId],
@@ -249,7 +276,7 @@ data Hold {
 
 fn Dispatcher.is_held(self, hold: Hold, now: Time, offer: Offer) -> Bool {
   if hold.is_urgent_only and not @is_urgent(offer.pickup) { return true }
-  if @roster.backup_for(offer.pickup) is some(backup) {
+  if @backup_for(offer.pickup) is some(backup) {
     if offer.truck == backup {
       if not @bidders[backup].was_given_up_on(now) { return @is_backup_held(hold, now, offer) }
 
@@ -320,7 +347,7 @@ proof fn no_better_bid_is_held(office: Dispatcher, hold: Hold, now: Time, best: 
   require every truck in hold.trucks { office.none_beats(best, hold, now, truck, hold.lots[truck]) }
 
   spec pickup = best.pickup
-  spec backup = office.roster.backup_for(pickup)
+  spec backup = office.backup_for(pickup)
   claim office.favored_truck(pickup, now) == best.truck or every truck in hold.trucks {
     if hold.lots[truck].has(pickup) and office.bidders[truck].price(now, pickup) is some(price) {
       best.price <= price
@@ -349,7 +376,8 @@ proof fn no_better_bid_is_held(office: Dispatcher, hold: Hold, now: Time, best: 
 // The truck whose bid on this pickup has a backup's place.
 spec fn Dispatcher.favored_truck(self, pickup: PickupId, now: Time) -> TruckId? {
   backup = try @roster.crews[@roster.pickups[pickup].truck].backup
-  if @bidders[backup].was_given_up_on(now) { none } else { backup }
+  heard = @bidders[backup]
+  if heard.was_given_up_on(now) or heard.declines_of(pickup) >= 3 { none } else { backup }
 }
 
 // That truck for the offer's pickup, if it's another truck and is still asked about it.

@@ -604,3 +604,25 @@ test "a breakdown has a backup waited for again, but doesn't give its earlier bi
   _ = office.receive(71, 5, breakdown)
   expect time_of_sale(edit office, 71, 0) == 131 and office.ledger.statuses[0].truck() == 1
 }
+
+test "a backup that declines a pickup three times may still bid, and keeps its place for another" {
+  var office = after_call(backup: 2)
+  _ = office.receive(0, 1, bids(0, :price(Price(10)), :price(Price(20))))
+  for now in 1..=3 {
+    _ = office.tick(now)
+    _ = office.receive(now, 2, bids(now, :price(Price(200)), :price(Price(15))))
+    _ = office.tick(now)
+    award = Award { number: now, pickup: 1, price: Price(15) }
+    expect office.ledger.is_awaiting(2, award)
+    for _ in 0..3 { _ = office.receive(now + 1, 2, :declined(award)) }
+  }
+
+  (price, winner) = each((Price(19), 2), (Price(20), 1))
+  _ = office.tick(4)
+  _ = office.receive(4, 2, bids(4, :price(Price(200)), :price(price)))
+  expect time_of_sale(edit office, 4, 1) == 4 and office.ledger.statuses[1].truck() == winner
+
+  // If it has just won, the other pickup waits a minute for it.
+  expect time_of_sale(edit office, 5, 0) == some(if winner == 2 { 65 } else { 5 })
+  expect office.ledger.statuses[0].truck() != winner
+}

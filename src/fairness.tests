@@ -11,11 +11,13 @@ pub type Observer {
   overheard: List<Overheard> = [],
   last_taken: Map<Int, Int> = Map(),  // the last second in which each pickup wasn't on sale
   awards_seen: Set<Award> = Set(),
+  declines: Set<(Int, Award)> = Set(),
 }
 
 pub fn Observer.new() -> Observer { Observer {} }
 
 pub fn Observer.overhear(edit self, sent: Transmission) {
+  if sent.packet is :from_truck(sender, :declined(award)) { @declines.add((sender, award)) }
   :from_truck(truck, :bids(bids)) = sent.packet else return
   arrives_at = sent.arrivals.min() else return
   @overheard.push(Overheard { truck, bids, arrives_at })
@@ -45,6 +47,7 @@ fn Observer.passed_over(self, nodes: Fleet, now: Size, winner: Int, award: Award
     if truck.logbook.is_broken or crew.waste != waste or now > last_call { continue }
     oldest = @last_taken[award.pickup] - nodes.dispatcher.bidders[id].timing.bid_life_seconds
     contest = match day.crews[owner].backup {
+      some(backup) if @times_declined(backup, award.pickup) >= 3 => Contest.level
       some(backup) if backup == id => Contest.as_backup
       some(backup) if backup == winner => Contest.against_backup
       else => Contest.level
@@ -60,6 +63,10 @@ fn Observer.passed_over(self, nodes: Fleet, now: Size, winner: Int, award: Award
   }
 
   trucks
+}
+
+fn Observer.times_declined(self, truck: Int, pickup: Int) -> Int {
+  @declines.count(((sender, award)) => sender == truck and award.pickup == pickup)
 }
 
 // How a crew stands to the winner.

@@ -239,6 +239,32 @@ def check_urgent(scenario, *options):
     return overtime
 
 
+def long_road():
+    """Ada's backup works its way from her one street, while Bo is idle beside it."""
+    blocks = [
+        {"name": f"Block {n}", "from": f"J{n}", "to": f"J{n + 1}", "drive_seconds": 10}
+        for n in range(90)
+    ]
+    side = {"name": "Side St", "from": "J0", "to": "End", "drive_seconds": 60}
+    shift = {"from": "06:00", "until": "07:30"}
+    crew = {"waste": "refuse", "capacity_kg": 8000, "depot": "J0", "shift": shift}
+    side_route = [{"street": "Side St", "kg": 100, "loading_seconds": 900}]
+    road_route = [{"street": block["name"], "kg": 20, "loading_seconds": 10} for block in blocks]
+    return {
+        "streets": [*blocks, side],
+        "dumps": [
+            {"name": f"dump {at}", "at": at, "wastes": ["refuse"], "unloading_seconds": 300}
+            for at in ("J0", "J90")
+        ],
+        "trucks": [
+            {**crew, "name": "Ada", "route": side_route, "backup": "Cy", "breaks_down_at": "06:15"},
+            {**crew, "name": "Bo", "route": [], "shift": {**shift, "until": "06:45"}},
+            {**crew, "name": "Cy", "route": road_route, "depot": "J90"},
+        ],
+        "radio": {"loss_percent": 0, "max_delay_seconds": 30},
+    }
+
+
 example = json.loads((pathlib.Path(__file__).parent / "../examples/town.json").read_text())
 for seed in range(30):
     check(example, "--seed", str(seed))
@@ -258,6 +284,9 @@ for seed in range(40):
     for until in [], ["--until", morning[seed]]:
         overtime += check_urgent(day, "--seed", str(seed), *until)
 assert overtime
+
+for seed in range(1, 21):
+    assert check(long_road(), "--seed", str(seed)) == [], seed
 
 # This city has 9,660 streets, and its 49 other trucks have time for all that the broken one left.
 assert check(grid.scenario(side=70, truck_count=50, breakdowns=1)) == []
