@@ -1,7 +1,7 @@
 type Corner = Int where 0 <= it < 4
 data Road { from: Corner, to: Corner, seconds: Seconds, is_one_way: Bool }
 
-fn city_of(roads: [Road]) -> City {
+fn city_of(roads: [Road], site_count: Size = 4) -> City {
   streets = roads.map(road => Street {
     name: "",
     from: road.from,
@@ -10,7 +10,7 @@ fn city_of(roads: [Road]) -> City {
     is_one_way: road.is_one_way,
   })
 
-  City(["a", "b", "c", "d"], streets)
+  City(["a", "b", "c", "d"], site_count, streets)
 }
 
 test "a one-way street makes the way back longer" {
@@ -39,5 +39,7 @@ fn slow_drive(roads: [Road], from: Int, to: Int, hops: Int) -> Int? {
 }
 
 test "a drive is the quickest of all the ways" (roads: List<Road>, from: Corner, to: Corner) {
-  expect city_of(roads).drive(from, to) == slow_drive(roads, from, to, 3)
+  for site_count in max(from, to) + 1..=4 {
+    expect city_of(roads, site_count).drive(from, to) == slow_drive(roads, from, to, 3)
+  }
 }

@@ -94,9 +94,9 @@ fn roster_of(document: Document) -> Roster {
   truck_names = Names("truck", document.trucks.map(entry => entry.name))
   _ = Names("dump", document.dumps.map(entry => entry.name))
 
-  var junction_names = Set<Text>()
-  for entry in document.streets { junction_names.extend([entry.from, entry.to]) }
-  junctions = Names("junction", junction_names.keys())
+  (sites, others) = junctions_of(document)
+  junction_names = sites + others
+  junctions = Names("junction", junction_names)
 
   streets = document.streets.map(entry => Street {
     name: entry.name,
@@ -118,7 +118,25 @@ fn roster_of(document: Document) -> Roster {
   )
 
   pickups = pickups_of(document.trucks, streets)
-  Roster { city: City(junction_names.keys(), streets), dumps, crews, pickups }
+  Roster { city: City(junction_names, sites.size, streets), dumps, crews, pickups }
+}
+
+// The map's junctions that have a depot, a dump or the end of a stop, and those that don't.
+fn junctions_of(document: Document) -> (List<Text>, List<Text>) {
+  var stops = Set<Text>(), sites = Set<Text>(), on_map = Set<Text>()
+  for dump in document.dumps { sites.add(dump.at) }
+  for truck in document.trucks {
+    sites.add(truck.depot)
+    for stop in truck.route { stops.add(stop.street) }
+  }
+
+  for street in document.streets {
+    on_map.extend([street.from, street.to])
+    if stops.has(street.name) { sites.extend([street.from, street.to]) }
+  }
+
+  names = on_map.keys()
+  (names.filter(name => sites.has(name)), names.filter(name => not sites.has(name)))
 }
 
 fn backup_of(entry: TruckEntry, trucks: [TruckEntry], names: Names) -> TruckId? {

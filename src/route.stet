@@ -74,7 +74,7 @@ spec fn is_legal(street: city.Street, pass: Pass) -> Bool {
 }
 
 spec fn has_time(roster: Roster, before: Position, site: Junction, work: Int, leg: Leg) -> Bool {
-  roster.city.has_junctions(before.at, site)
+  roster.city.has_sites(before.at, site)
     and roster.city.drive(before.at, site) is some(drive)
     and before.time <= leg.start
     and leg.end.time == leg.start + drive + work

@@ -30,7 +30,7 @@ pub fn crew_with_overtime(shift_end: Size, overtime_until: Size) -> Crew {
 // refuse in 100 seconds. Dump 1 is at 6, and only takes glass.
 pub fn straight_road(crews: [Crew], pickups: [Pickup]) -> Frozen<Roster> {
   Frozen.of(Roster {
-    city: City(List.filled_by(7, n => "{n}"), List.filled_by(6, n => block(n))),
+    city: City(List.filled_by(7, n => "{n}"), 7, List.filled_by(6, n => block(n))),
     dumps: [
       Dump { name: "tip", at: 0, wastes: ["refuse"], unloading_seconds: 100 },
       Dump { name: "bottle bank", at: 6, wastes: ["glass"], unloading_seconds: 100 },
@@ -93,7 +93,7 @@ pub fn random_roster(
   })
 
   Frozen.of(Roster {
-    city: City(List.filled_by(junctions, n => "{n}"), streets),
+    city: City(List.filled_by(junctions, n => "{n}"), junctions, streets),
     dumps,
     crews,
     pickups,
