@@ -8,10 +8,9 @@ import subprocess
 import grid
 
 JUNCTIONS = 50_000
-district = grid.scenario(side=20, truck_count=4, breakdowns=1)
 
 
-def report(streets):
+def report(district, streets):
     scenario = json.dumps({**district, "streets": streets})
     return subprocess.check_output(
         [os.environ["PROGRAM"], "-"], input=scenario, text=True, timeout=40
@@ -37,27 +36,34 @@ def suburb(entrance, rng):
     ]
 
 
-alone = report(district["streets"])
+def check_shapes(district, rng):
+    """No crew stops on the bypass, but all may drive along it. The rest makes no drive quicker."""
+    own = district["streets"]
+    ends = district["trucks"][0]["depot"], rng.choice(district["dumps"])["at"]
+    short = bypass(*ends, blocks=1)
+    expected = report(district, own + short)
+    assert expected != report(district, own)
+    for extra in (
+        bypass(*ends, blocks=JUNCTIONS),
+        short + suburb(rng.choice(own)["to"], rng),
+        short + suburb("an island", rng),
+    ):
+        streets = own + extra
+        rng.shuffle(streets)
+        assert report(district, streets) == expected, extra[-1]
 
-# No crew stops on the bypass, but they all may drive along it. The rest makes no drive quicker.
-rng = random.Random(1)
-ends = "10/10", f"0/{rng.randrange(20)}"
-short = bypass(*ends, blocks=1)
-expected = report(district["streets"] + short)
-assert expected != alone
-for extra in (
-    bypass(*ends, blocks=JUNCTIONS),
-    short + suburb(rng.choice(district["streets"])["to"], rng),
-    short + suburb("an island", rng),
-):
-    streets = district["streets"] + extra
-    rng.shuffle(streets)
-    assert report(streets) == expected, extra[-1]
 
-own = {block["name"] for block in district["streets"]}
-city = [
-    {**block, "drive_seconds": 60}
-    for block in grid.grid_streets(224, random.Random(1))
-    if block["name"] not in own
-]
-assert report(district["streets"] + city) == alone
+def check_city(district, rng):
+    """The district is a corner of a grid of 50,176 junctions."""
+    own = district["streets"]
+    names = {block["name"] for block in own}
+    city = [
+        {**block, "drive_seconds": 60}
+        for block in grid.grid_streets(224, rng)
+        if block["name"] not in names
+    ]
+    assert report(district, own + city) == report(district, own)
+
+
+check_shapes(grid.scenario(side=8, truck_count=4, breakdowns=1), random.Random(1))
+check_city(grid.scenario(side=20, truck_count=4, breakdowns=1), random.Random(1))
