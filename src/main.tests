@@ -164,6 +164,11 @@ test "a backup that's unknown, the truck itself or of another waste is refused" 
   })
 }
 
+test "a crew that had gone home is told from one whose radio is dead" with scenarios {
+  name = each("shift_over", "shift_over_urgent")
+  with_tool(() => expect_day(name))
+}
+
 // The village, with a street that joins no other.
 fn village_and_isle() -> Text {
   isle = `{"name": "Isle Rd", "from": "Pier", "to": "Point", "drive_seconds": 60}`
