@@ -2,6 +2,9 @@ import random
 import ./audit { expect_hours_kept, expect_true_ledger }
 import ./fairness { Observer }
 import ./judge { fair_price }
+import ./planner
+import ./reasons { Witness }
+import ./report
 import ./roster { Crew, Pickup }
 import ./samples {
   crew_until, crew_with_overtime, pickup_on, random_roster, straight_road, urgent_on, with_backups,
@@ -423,4 +426,44 @@ test "a street that's freed again goes to its own backup, and not to its last ho
 
   expect quietly(scenario, 1100).dispatcher.ledger.statuses == [:assigned(1)]
   expect quietly(scenario, 1300).dispatcher.ledger.statuses == [:assigned(2)]
+}
+
+// Most crews' shifts and overtime end soon after their own routes, and so among the breakdowns.
+fn shorten_shifts(edit rng: random.Rng, edit scenario: Scenario) {
+  var crews = copy scenario.roster.crews
+  for id, edit crew in crews {
+    if rng.chance(0.2) { continue }
+    own = planner.first_route(scenario.roster, id) else panic("it fits")
+    crew.shift_end = own.finish(0) + rng.below(300)
+    crew.overtime_until = if rng.chance(0.5) { crew.shift_end + rng.below(300) } else { none }
+  }
+
+  scenario.roster = Frozen.of(Roster { ..scenario.roster, crews })
+}
+
+fn printed_reasons(scenario: Scenario, nodes: Fleet, now: Time) -> List<Text> {
+  text = report.describe(scenario, nodes, now)
+  (_, some(rows)) = text.cut_text("Unserved so far\n") else panic("the day isn't over")
+  rows.lines().filter(row => row != "  none").filter_map(row => row.split_text("  ").last())
+}
+
+test "each reason that's printed for an unserved street is the true one" (seed: u32) {
+  var rng = random.new(seed)
+  var scenario = day_of_resales(edit rng)
+  make_urgent(edit rng, edit scenario)
+  shorten_shifts(edit rng, edit scenario)
+  for truck in 0..7 {
+    from = scenario.breakdowns[rng.below(4)].at + rng.below(40)
+    scenario.outages.push(Outage { truck, from, until: from + rng.below(400) })
+  }
+
+  var nodes = Fleet(scenario.roster, scenario.timing), witness = Witness()
+  var channel = Radio(scenario.conditions, scenario.outages)
+  for now in 0..=1200 {
+    run_second(edit nodes, edit channel, now, scenario.breakdowns, sent => witness.overhear(sent))
+    witness.watch(nodes, now)
+    if now % 100 == 0 {
+      expect printed_reasons(scenario, nodes, now) == witness.reasons(nodes, now)
+    }
+  }
 }
