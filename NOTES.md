@@ -22,6 +22,7 @@
 15. A backup is awarded only streets that it has bid on.
 16. On a working radio, waiting for a backup never stalls the auction.
 17. A backup never beats a lower fresh bid on a bid from before it was given up on, or for a street that it has declined three times. Otherwise it keeps its place.
+18. A working crew is reported as "shift over" just when the street last went on sale after its shift had ended, and the dispatcher has heard no refusal from it. An urgent street goes by the crew's `overtime_until`, if it has one.
 
 ## Other rules
 - Weights and times are always the expected ones.
@@ -60,6 +61,7 @@
 - Rule 10 covers a street that's sold again after a decline, unless the silent truck reported while it owed no answer, even in the few seconds of an award. So a truck that can send but not hear may be waited for again at each such decline.
 - A report that lists an awarded street as collected settles the award, but counts as a report and not as an answer. It restores patience only if the truck owes no bid.
 - A shorter silence isn't held against a truck, unless it has answered nothing since the breakdown. Then its waits add up.
+- A street goes on sale when the dispatcher first hears of the breakdown or the decline that frees it. A crew whose shift ends in that very second is still on duty.
 - The day closes an hour after the latest shift or `overtime_until`.
 - An outage loses a message that's either sent or due during it.
 - A scenario is refused if it has an unknown field or name, repeats a name, lists a street twice for one waste, has a truck whose waste no dump takes or whose overtime ends before its shift does, or has a bid life shorter than the radio's slowest round trip.

@@ -23,11 +23,14 @@ pub type Dispatcher {
   pub readonly ledger: Ledger,
   pub readonly bidders: List<Bidder>,
   pub readonly roster: Frozen<Roster>,
-  auctions: List<List<TruckId>>,  // the trucks for each waste
+  pub readonly on_sale_at: List<Time>,  // when each pickup last went on sale, if it has
+  auctions: List<List<TruckId>>,        // the trucks for each waste
   awards_made: Int = 0,
   pub readonly timing: ProofOnly<Timing>,
 }
   claim every method { identical(@roster, old @roster) and @timing == old @timing }
+  claim every method except [receive, hear_decline, hear_report] { @on_sale_at == old @on_sale_at }
+  claim @on_sale_at.size == @ledger.statuses.size
   claim @bidders.size == @roster.crews.size
   claim every heard in @bidders { heard.timing == @timing }
   // A pickup that awaits confirmation is the one award that its truck has yet to answer.
@@ -47,6 +50,7 @@ pub fn Dispatcher.new(roster: Frozen<Roster>, timing: Timing) -> Dispatcher {
     ledger: Ledger(roster.pickups),
     bidders: List.filled(roster.crews.size, Bidder(timing)),
     roster,
+    on_sale_at: List.filled(roster.pickups.size, 0),
     auctions: by_waste.values(),
     timing: proof_only(timing),
   }
@@ -60,6 +64,16 @@ pub fn Dispatcher.receive(edit self, now: Time, truck: TruckId, message: ToDispa
   }
 
   claim result is none or result is some(:noted(_))
+
+  // A pickup goes on sale when the dispatcher first hears that it's free, and not at each repeat.
+  claim every id, status in (old @ledger).statuses {
+    @on_sale_at[id]
+      == if status is not :unserved and @ledger.statuses[id] is :unserved {
+        now
+      } else {
+        (old @on_sale_at)[id]
+      }
+  }
 
   // A decline counts only while its award is open, and so only once.
   claim every id, heard in old @bidders {
@@ -78,7 +92,7 @@ pub fn Dispatcher.receive(edit self, now: Time, truck: TruckId, message: ToDispa
   match message {
     :bids(bids) => @bidders[truck].hear_bids(now, bids)
     :accepted(award) => @ledger.record_accepted(truck, award)
-    :declined(award) => @hear_decline(truck, award)
+    :declined(award) => @hear_decline(now, truck, award)
     :report(report) => {
       @hear_report(now, truck, report)
       return :noted(report.revision())
@@ -88,15 +102,25 @@ pub fn Dispatcher.receive(edit self, now: Time, truck: TruckId, message: ToDispa
   none
 }
 
-fn Dispatcher.hear_decline(edit self, truck: TruckId, award: Award) {
-  if @ledger.is_awaiting(truck, award) { @bidders[truck].count_decline(award.pickup) }
+fn Dispatcher.hear_decline(edit self, now: Time, truck: TruckId, award: Award) {
+  if not @ledger.is_awaiting(truck, award) { return }
   @ledger.record_declined(truck, award)
+  @on_sale_at[award.pickup] = now
+  @bidders[truck].count_decline(award.pickup)
 }
 
 // A report never restores patience with a truck that owes an answer, or one that couldn't hear the
 // dispatcher could hold up the auction for as long as it kept reporting.
 fn Dispatcher.hear_report(edit self, now: Time, sender: TruckId, report: Report) {
   freed = @ledger.record_report(sender, report)
+  for done, pickup in freed {
+    invariant every id, time in old @on_sale_at {
+      @on_sale_at[id] == if freed[..done].has(id) { now } else { time }
+    }
+
+    @on_sale_at[pickup] = now
+  }
+
   if report.is_broken { @bidders[sender].hear_breakdown() }
   for truck in 0..@bidders.size {
     if not @lots_for(truck, now, freed).is_empty() { @bidders[truck].begin_auction() }

@@ -158,13 +158,17 @@ fn Outcome.left_over(self) -> Text {
   section("Left for tomorrow", rows)
 }
 
-// What the working trucks for its waste have said about a pickup.
+// What the working trucks for its waste have said about a pickup, or why they weren't asked.
 fn Outcome.why_unserved(self, id: PickupId) -> Text {
+  pickup = @roster.pickups[id]
   var trucks_by_answer = Map<Text, List<Text>>()
   for truck, heard in @fleet.dispatcher.bidders {
-    if heard.is_broken or @roster.crews[truck].waste != @roster.pickups[id].waste { continue }
+    crew = @roster.crews[truck]
+    if heard.is_broken or crew.waste != pickup.waste { continue }
     answer = if heard.refusals.get(id) is some(refusal) {
       refusal.explanation
+    } else if @fleet.dispatcher.on_sale_at[id] > crew.deadline_for(pickup) {
+      "shift over"
     } else if heard.price(@now, id) is none {
       "no current bid"
     } else {

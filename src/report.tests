@@ -95,3 +95,33 @@ test "the overtime section is there if a truck has the field, even if that allow
   expect report_with(crew_with_overtime(3000, 3000), 8000, 6600)
     .ends_with("by Bo\n\nOvertime\n  none\n\nLeft for tomorrow\n  none\n")
 }
+
+// The dispatcher hears of the breakdown at second 2, and Bo's radio is dead.
+test "a shift is over for a street that goes on sale a second after it, or after any overtime" {
+  (bo, left, reason) = each(
+    (crew_until(2), pickup_on(3), "no current bid"),
+    (crew_until(1), pickup_on(3), "shift over"),
+    (crew_until(1), urgent_on(3), "shift over"),
+    (crew_with_overtime(1, 2), pickup_on(3), "shift over"),
+    (crew_with_overtime(1, 2), urgent_on(3), "no current bid"),
+  )
+
+  expect report_with(bo, 0, each(60, 6600), left).ends_with("  block 3  refuse  {reason}: Bo\n")
+}
+
+// Truck 1 wins the street from Bo, and breaks down with it while Bo's last bid is still fresh.
+test "a shift is over for a street that goes on sale again after it, though the crew had bid" {
+  bo = Crew { ..crew_until(500), name: "Bo" }
+  scenario = Scenario {
+    roster: straight_road(
+      [crew_until(3000), Crew { ..crew_until(3000), shift_start: 900 }, bo],
+      [pickup_on(0)],
+    ),
+    breakdowns: [Breakdown { truck: 0, at: 0 }, Breakdown { truck: 1, at: 510 }],
+    conditions: Conditions { loss_percent: 0, repeat_percent: 0, max_delay_seconds: 1 },
+  }
+
+  nodes = simulation.run(scenario, 540, _ => {})
+  expect nodes.dispatcher.bidders[2].price(540, 0) is not none
+  expect describe(scenario, nodes, 540).ends_with("so far\n  block 0  refuse  shift over: Bo\n")
+}

@@ -444,7 +444,10 @@ fn shorten_shifts(edit rng: random.Rng, edit scenario: Scenario) {
 fn printed_reasons(scenario: Scenario, nodes: Fleet, now: Time) -> List<Text> {
   text = report.describe(scenario, nodes, now)
   (_, some(rows)) = text.cut_text("Unserved so far\n") else panic("the day isn't over")
-  rows.lines().filter(row => row != "  none").filter_map(row => row.split_text("  ").last())
+  rows.lines().filter(row => row != "  none").map(row => {
+    last_column = row.split_text("  ").last() else panic("a row has columns")
+    "{last_column.trim()}"
+  })
 }
 
 test "each reason that's printed for an unserved street is the true one" (seed: u32) {
