@@ -169,6 +169,10 @@ test "a crew that had gone home is told from one whose radio is dead" with scena
   with_tool(() => expect_day(name))
 }
 
+test "a crew that can't get to a street or back is cut off, unless it's too heavy" with scenarios {
+  with_tool(() => expect_day("cut_off"))
+}
+
 // The village, with a street that joins no other.
 fn village_and_isle() -> Text {
   isle = `{"name": "Isle Rd", "from": "Pier", "to": "Point", "drive_seconds": 60}`
