@@ -2,7 +2,8 @@
 import json
 import random
 import server/scenarios { CommandResult, run_command }
-import ./maps { random_town }
+import ./maps { random_town, town_with_breakdown }
+import ./reasons { printed_reasons }
 
 const village: Str = embed "../examples/village.json"
 const village_report: Str = embed "../examples/village.out"
@@ -218,6 +219,17 @@ test "the error for a route is true of the map, and only a bad route is refused"
         some(message) => expect outcome == refused(1, message)
         none => expect outcome.exit_code == 0
       }
+    }
+  })
+}
+
+test "a crew's refusal is true of the map" (seed: u32) with scenarios {
+  var rng = random.new(seed)
+  towns = List.filled_by(10, _ => town_with_breakdown(edit rng))
+  with_tool(() => {
+    for town in towns {
+      outcome = run_command("- --loss 0 --until 00:01", input: json.encode(town))
+      expect printed_reasons(outcome.stdout) == town.expected_refusals()
     }
   })
 }

@@ -15,6 +15,7 @@ data Truck {
   shift: Shift,
   route: List<Stop>,
   capacity_kg: Int = 1,
+  breaks_down_at: Text? = none,
 }
 
 pub type Town { streets: List<Road>, dumps: List<Dump>, trucks: List<Truck> }
@@ -72,12 +73,16 @@ fn Town.can_visit(self, truck: Truck, junction: Str) -> Bool {
   @reaches(truck.depot, junction) and @reaches(junction, truck.depot)
 }
 
+fn Town.can_drive_along(self, truck: Truck, name: Str) -> Bool {
+  road = @streets.first_where(street => street.name == name) else panic("it's on the map")
+  @can_visit(truck, road.from) and @can_visit(truck, road.to)
+}
+
 // What the truck can't drive, in the words of the error.
 fn Town.fault(self, truck: Truck) -> Text? {
   for stop in truck.route {
-    road = @streets.first_where(street => street.name == stop.street) else panic("it's on the map")
-    if not (@can_visit(truck, road.from) and @can_visit(truck, road.to)) {
-      return "from its depot along {road.name} and back"
+    if not @can_drive_along(truck, stop.street) {
+      return "from its depot along {stop.street} and back"
     }
   }
 
@@ -96,4 +101,31 @@ pub fn Town.expected_error(self) -> Text? {
   }
 
   none
+}
+
+// Ada breaks down at once, and leaves every road that she can reach. Bo has no time for any.
+pub fn town_with_breakdown(edit rng: random.Rng) -> Town {
+  town = random_town(edit rng)
+  var ada = Truck { ..town.trucks[0], name: "Ada", shift: long_shift, breaks_down_at: "00:00" }
+  stops = town.streets.map(road => Stop { street: road.name, kg: rng.below(2) })
+  ada.route = stops.filter(stop => town.fault(Truck { ..ada, route: [stop] }) is none)
+  bo = Truck {
+    name: "Bo",
+    waste: ada.waste,
+    depot: town.trucks[1].depot,
+    shift: short_shift,
+    route: [],
+    capacity_kg: rng.below(2),
+  }
+
+  Town { ..town, trucks: [ada, bo] }
+}
+
+// Why Bo refuses each of Ada's stops.
+pub fn Town.expected_refusals(self) -> List<Text> {
+  [ada, bo] = @trucks else panic("a town has two trucks")
+  ada.route.map(stop => {
+    if stop.kg > bo.capacity_kg { return "too heavy: Bo" }
+    if @can_drive_along(bo, stop.street) { "no time: Bo" } else { "cut off: Bo" }
+  })
 }

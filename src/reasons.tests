@@ -32,7 +32,13 @@ fn Witness.reason(self, nodes: Fleet, now: Size, truck: Size, id: Size) -> Text 
   crew = day.crews[truck]
   pickup = day.pickups[id]
   if @refused_at.get((truck, id)) is some(time) and time <= now {
-    return if pickup.kg > crew.capacity_kg { "too heavy" } else { "no time" }
+    if pickup.kg > crew.capacity_kg { return "too heavy" }
+    is_in_reach = [pickup.street.from, pickup.street.to].all(
+      end => day.city.drive(crew.depot, end) is not none
+        and day.city.drive(end, crew.depot) is not none
+    )
+
+    return if is_in_reach { "no time" } else { "cut off" }
   }
 
   is_on_duty = @last_taken[id] < crew.shift_end
@@ -59,5 +65,13 @@ pub fn Witness.reasons(self, nodes: Fleet, now: Size) -> List<Text> {
     }
 
     if groups.is_empty() { "no working truck takes this waste" } else { groups.join("; ") }
+  })
+}
+
+pub fn printed_reasons(report: Str) -> List<Text> {
+  (_, some(rows)) = report.cut_text("Unserved so far\n") else panic("the day isn't over")
+  rows.lines().filter(row => row != "  none").map(row => {
+    last_column = row.split_text("  ").last() else panic("a row has columns")
+    "{last_column.trim()}"
   })
 }

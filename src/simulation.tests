@@ -3,7 +3,7 @@ import ./audit { expect_hours_kept, expect_true_ledger }
 import ./fairness { Observer }
 import ./judge { fair_price }
 import ./planner
-import ./reasons { Witness }
+import ./reasons { Witness, printed_reasons }
 import ./report
 import ./roster { Crew, Pickup }
 import ./samples {
@@ -441,15 +441,6 @@ fn shorten_shifts(edit rng: random.Rng, edit scenario: Scenario) {
   scenario.roster = Frozen.of(Roster { ..scenario.roster, crews })
 }
 
-fn printed_reasons(scenario: Scenario, nodes: Fleet, now: Time) -> List<Text> {
-  text = report.describe(scenario, nodes, now)
-  (_, some(rows)) = text.cut_text("Unserved so far\n") else panic("the day isn't over")
-  rows.lines().filter(row => row != "  none").map(row => {
-    last_column = row.split_text("  ").last() else panic("a row has columns")
-    "{last_column.trim()}"
-  })
-}
-
 test "each reason that's printed for an unserved street is the true one" (seed: u32) {
   var rng = random.new(seed)
   var scenario = day_of_resales(edit rng)
@@ -466,7 +457,7 @@ test "each reason that's printed for an unserved street is the true one" (seed: 
     run_second(edit nodes, edit channel, now, scenario.breakdowns, sent => witness.overhear(sent))
     witness.watch(nodes, now)
     if now % 100 == 0 {
-      expect printed_reasons(scenario, nodes, now) == witness.reasons(nodes, now)
+      expect printed_reasons(report.describe(scenario, nodes, now)) == witness.reasons(nodes, now)
     }
   }
 }
