@@ -23,6 +23,7 @@
 16. On a working radio, waiting for a backup never stalls the auction.
 17. A backup never beats a lower fresh bid on a bid from before it was given up on, or for a street that it has declined three times. Otherwise it keeps its place.
 18. A working crew is reported as "shift over" just when the street last went on sale after its shift had ended, and the dispatcher has heard no refusal from it. An urgent street goes by the crew's `overtime_until`, if it has one.
+19. A refusal reads "cut off" just when the crew can't get from its depot to the street or can't get back, as rule 11 judges it, and the street isn't too heavy for it.
 
 ## Other rules
 - Weights and times are always the expected ones.

@@ -13,6 +13,7 @@ import ./route { Route, Task, pickups_on }
 pub table Refusal | explanation: Str {
   wrong_waste     | "wrong waste"
   too_heavy       | "too heavy"
+  cut_off         | "cut off"
   no_time         | "no time"
 }
 
@@ -279,6 +280,7 @@ fn Planner.best_slot(self, id: PickupId) -> Slot {
     }
   }
 
+  if best is none and @route.roster.is_cut_off(@route.crew, pickup.street) { fail Refusal.cut_off }
   best else fail Refusal.no_time
 }
 

@@ -70,13 +70,16 @@ pub fn Roster.own_pickups(self, truck: TruckId) -> List<PickupId> {
   own
 }
 
-// The first street on a truck's own route that it can't reach from its depot, or come back from.
+// Whether the crew can't reach the street from its depot, or can't come back from it.
+pub fn Roster.is_cut_off(self, crew: Crew, street: Street) -> Bool {
+  not street.passes().any(pass => @has_round_trip(crew, pass.entry, pass.exit))
+}
+
+// The first street on a truck's own route that it's cut off from.
 pub fn Roster.cut_off_street(self, truck: TruckId) -> Street? {
   for id in @own_pickups(truck) {
     street = @pickups[id].street
-    if not street.passes().any(pass => @has_round_trip(truck, pass.entry, pass.exit)) {
-      return street
-    }
+    if @is_cut_off(@crews[truck], street) { return street }
   }
 
   none
@@ -84,15 +87,16 @@ pub fn Roster.cut_off_street(self, truck: TruckId) -> Street? {
 
 // Whether a truck's own route gives it a load, and no dump that it can drive to and back takes it.
 pub fn Roster.are_dumps_cut_off(self, truck: TruckId) -> Bool {
-  waste = @crews[truck].waste
+  crew = @crews[truck]
   @own_pickups(truck).any(id => @pickups[id].kg > 0)
-    and not @dumps.any(dump => dump.wastes.has(waste) and @has_round_trip(truck, dump.at, dump.at))
+    and not @dumps.any(
+      dump => dump.wastes.has(crew.waste) and @has_round_trip(crew, dump.at, dump.at)
+    )
 }
 
-// Whether the truck can drive from its depot to `entry`, and from `exit` to its depot.
-fn Roster.has_round_trip(self, truck: TruckId, entry: Junction, exit: Junction) -> Bool {
-  depot = @crews[truck].depot
-  @city.drive(depot, entry) is not none and @city.drive(exit, depot) is not none
+// Whether the crew can drive from its depot to `entry`, and from `exit` to its depot.
+fn Roster.has_round_trip(self, crew: Crew, entry: Junction, exit: Junction) -> Bool {
+  @city.drive(crew.depot, entry) is not none and @city.drive(exit, crew.depot) is not none
 }
 
 pub fn Pickup.work_seconds(self) -> Size { @street.drive_seconds + @loading_seconds }
