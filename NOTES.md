@@ -1,8 +1,7 @@
 # Notes
 
 ## Open questions
-- **Should a backup be sent into overtime for a street that another crew would do without any?** The ticket says that it wins whatever the others bid, but doesn't name rule 14, which forbids this. So today the other crew wins.
-- **Should a backup's win wait for a silent crew that has yet to bid?** That crew could only win by rule 14, but the ticket doesn't name rule 9. So today the sale waits, for `patience_seconds` at most.
+- **Is a backup "silent past patience" if it bid during the wait, but still owed a bid on another street when the wait ran out?** Such a bid doesn't renew the wait, and the radio may have died just after it. So today that bid loses its place too.
 
 ## Rules that must always hold
 1. Two crews are never sent for the same waste on the same street, and it's never collected twice, whatever the radio loses, delays or repeats.
@@ -21,7 +20,7 @@
 14. No crew is sent into overtime for a street while another has a fresh bid to do it without.
 15. A backup is awarded only streets that it has bid on.
 16. On a working radio, waiting for a backup never stalls the auction.
-17. A backup never beats a lower fresh bid on a bid from before it was given up on, or for a street that it has declined three times. Otherwise it keeps its place.
+17. A backup never beats a lower fresh bid on a bid from before it was given up on, or for a street that it has declined three times. Otherwise it keeps its place, subject to rule 14.
 18. A working crew is reported as "shift over" just when the street last went on sale after its shift had ended, and the dispatcher has heard no refusal from it. An urgent street goes by the crew's `overtime_until`, if it has one.
 19. A refusal reads "cut off" just when the crew can't get from its depot to the street or can't get back, as rule 11 judges it, and the street isn't too heavy for it.
 
@@ -43,10 +42,10 @@
 - An expired bid whose overtime was growing from one bid to the next, as a parked crew's does, counts as having grown by a second each second. Otherwise parked crews could wait for each other until the street no longer fits, against rule 6.
 - Only the streets that the last winner's bid would have won, or that it's the backup for, wait for its new bid. So the street next to the one that it won can go to a dearer crew.
 - A street's backup is that of the truck that lists it in the scenario, whoever has held it since. Backups don't chain. Trucks may share a backup, or back each other.
-- A backup that bids on such a street wins it at its own bid, whatever the others bid, except by rule 14. If every bid adds overtime, the backup wins even with the most.
+- A backup that bids on such a street wins it at its own bid, whatever the others bid, except by rule 17. But a backup that needs overtime loses to a crew that needs none, by rule 14. If every bid adds overtime, the backup wins even with the most.
 - Streets sell in the usual order, each counted at the bid that would win it.
 - A street waits for its backup's bid, within the usual patience, also after each of the backup's awards and when its bid has expired. For rule 16, a bid with no overtime doesn't wait for a backup's bid that had some and has merely expired.
-- A backup's win waits for crews that have yet to bid, by rule 9. It waits for another crew's stale bid only if that had no overtime and the backup's has some.
+- A backup's win waits for a crew that has yet to bid, within the usual patience, by rule 9. It waits for another crew's stale bid only if that had no overtime and the backup's has some.
 - A street is auctioned as if it had no backup if the backup has refused it, has broken down or is no longer asked about it, or has used up the dispatcher's patience and has made no fresh bid on it since.
 - A backup is given up on when the wait for it runs out, even if it made a bid meanwhile that left it owing another. If such a bid comes after that, it keeps its place until the backup has owed an answer for `patience_seconds` more.
 - Only a bid in answer to a later call gives a backup its place back, and not a late copy of its last one. If its patience is restored first, lower bids wait for it again, and its earlier bid still can't beat them.
