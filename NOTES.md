@@ -1,8 +1,5 @@
 # Notes
 
-## Open questions
-- **Is a backup "silent past patience" if it bid during the wait, but still owed a bid on another street when the wait ran out?** Such a bid doesn't renew the wait, and the radio may have died just after it. So today that bid loses its place too.
-
 ## Rules that must always hold
 1. Two crews are never sent for the same waste on the same street, and it's never collected twice, whatever the radio loses, delays or repeats.
 2. Every street is collected, assigned, awaiting confirmation or unserved, and only one of those.
