@@ -80,6 +80,34 @@ fn expect_day(name: Str, arguments: Str = "-") {
     == CommandResult { stdout: day_file("{name}.out") }
 }
 
+test "a crew takes a street that needs another dump trip, and parks just in time" with scenarios {
+  with_tool(() => expect_day("extra_dump_trip"))
+}
+
+test "the only glass truck ends a street as it breaks down, and leaves the next" with scenarios {
+  with_tool(() => expect_day("night_glass"))
+}
+
+test "a breakdown that's never heard of leaves its street for tomorrow" with scenarios {
+  with_tool(() => expect_day("breakdown_unheard", "- --loss 100"))
+}
+
+test "two dumps with one name are refused" with scenarios {
+  with_tool(() => {
+    expect run_command("-", input: day_file("dump_twice.json"))
+      == refused(1, "two dumps are named the tip")
+  })
+}
+
+test "a silent crew is called every retry_seconds, while another shows as bidding" with scenarios {
+  with_tool(() => expect_day("slow_retries", "- --until 06:06 --trace"))
+}
+
+test "patience_seconds decides whether an award goes out before a radio dies" with scenarios {
+  name = each("award_lost", "award_just_in_time")
+  with_tool(() => expect_day(name))
+}
+
 test "a crew that was silent through one breakdown is waited for at the next" with scenarios {
   name = each("two_outages", "no_report_between")
   with_tool(() => expect_day(name))
