@@ -1,7 +1,8 @@
 // What the dispatcher has heard from one truck, and what it still needs to hear.
 import ./clock { Time }
+import ./patience { Patience }
 import ./planner { Price, Refusal }
-import ./protocol { Award, Bids, Timing }
+import ./protocol { Award, Bids, Call, Timing, ToTruck }
 import ./roster { PickupId }
 
 pub type Bidder {
@@ -14,12 +15,9 @@ pub type Bidder {
   must_bid_again: Bool = true,  // it hasn't bid yet, or not since its last award
   priced_at: Time = 0,          // prices from any earlier call are out of date
   after_calls: Time = 0,        // later than every call that it has been sent
-  owing_since: Time? = none,    // when the dispatcher began to need an answer
-  earlier_waits: Int = 0,       // seconds of patience that were used up before that
-  answered_at: Time? = none,    // its latest answer, unless a breakdown has freed pickups since
-  give_up_at: Time? = none,     // when patience runs out, or first did since its latest bid
   next_try: Time = 0,
   is_overtime_growing: Bool = false,  // from one bid to the next, since its last award
+  pub patience: Patience,
   pub readonly timing: Timing,
   source: ProofOnly<Bids?> = proof_only(none),  // the message that its prices came from
 }
@@ -57,17 +55,17 @@ pub spec fn Bidder.follows(self, earlier: Bidder, now: Time) -> Bool {
       or (@award is some(award) and earlier.has_fresh_bid(award, now)))
 }
 
-pub fn Bidder.new(timing: Timing) -> Bidder { Bidder { timing } }
+pub fn Bidder.new(timing: Timing) -> Bidder {
+  Bidder { patience: Patience(timing.patience_seconds), timing }
+}
 
 pub fn Bidder.hear_bids(edit self, now: Time, bids: Bids) {
-  @answered_at = now
-  @earlier_waits = 0
   is_current = @is_current(bids)
+
+  // A late copy of its last bid isn't its next one.
+  @patience.hear_bids(now, are_new: is_current and (@must_bid_again or bids.asked_at > @priced_at))
   if is_current {
     if not @must_bid_again and @adds_more_overtime(bids) { @is_overtime_growing = true }
-
-    // A late copy of its last bid isn't its next one.
-    if @must_bid_again or bids.asked_at > @priced_at { @give_up_at = none }
     @prices.clear()
     @must_bid_again = false
     @priced_at = bids.asked_at
@@ -96,9 +94,7 @@ fn Bidder.adds_more_overtime(self, bids: Bids) -> Bool {
 
 // The truck has accepted or declined this award.
 pub fn Bidder.hear_decision(edit self, now: Time, award: Award) {
-  if @award != award { return }
-  @answered_at = now
-  @restore_patience()
+  if @award == award { @patience.hear_decision(now) }
 }
 
 pub fn Bidder.count_decline(edit self, pickup: PickupId) {
@@ -110,18 +106,6 @@ pub fn Bidder.declines_of(self, pickup: PickupId) -> Int { @declines.get(pickup)
 
 pub fn Bidder.hear_breakdown(edit self) { @is_broken = true }
 
-// The wait starts afresh at the next turn in which the truck owes an answer.
-pub fn Bidder.restore_patience(edit self) {
-  @owing_since = none
-  @earlier_waits = 0
-}
-
-// Another truck's breakdown has freed pickups that this one may bid on.
-pub fn Bidder.begin_auction(edit self) {
-  @answered_at = none
-  @restore_patience()
-}
-
 // Opens or settles the truck's award. A win changes its route, and a decline shows that its route
 // had changed, so either way it has to bid again.
 pub fn Bidder.set_award(edit self, now: Time, award: Award?) {
@@ -130,10 +114,7 @@ pub fn Bidder.set_award(edit self, now: Time, award: Award?) {
   @is_overtime_growing = false
   @priced_at = max(now, @after_calls)
   @next_try = now
-
-  // A truck can win on a bid from before it fell silent, which earns it no more patience.
-  has_bid = @owing_since is some(since) and @answered_at is some(time) and time > since
-  if award is not none and has_bid { @restore_patience() }
+  if award is not none { @patience.note_win() }
 }
 
 fn Bidder.is_stale(self, now: Time) -> Bool {
@@ -155,33 +136,9 @@ fn Bidder.owes_answer(self, now: Time, pickups: [PickupId]) -> Bool {
   @award is not none or @owes_bid(now, pickups)
 }
 
-// Whether the dispatcher has begun to wait for the truck, and hasn't given up.
-fn Bidder.is_within_patience(self, now: Time) -> Bool {
-  @owing_since is some(since) and @earlier_waits + (now - since) < @timing.patience_seconds
-}
-
-// Whether patience with the truck has run out since its latest bid, even if it's been restored.
-pub fn Bidder.was_given_up_on(self, now: Time) -> Bool { @give_up_at is some(time) and time <= now }
-
-// When the dispatcher will give up on a truck that owes an answer. A bid that came after the wait
-// had ended gets a wait of its own, which holds up nothing.
-fn Bidder.end_of_patience(self, now: Time) -> Time {
-  if @owing_since is some(since) and @is_within_patience(now) {
-    return since + @timing.patience_seconds - @earlier_waits
-  }
-
-  @give_up_at else (now + @timing.patience_seconds)
-}
-
-// Whether the truck has been silent for less than the dispatcher's patience. One that answers every
-// call can still outlast a wait, if each answer leaves it owing a bid on something new.
-pub fn Bidder.is_in_touch(self, now: Time) -> Bool {
-  @is_within_patience(now) or (@answered_at is some(time) and now - time < @timing.patience_seconds)
-}
-
 // Whether the truck owes an answer, and hasn't been silent for too long.
 pub fn Bidder.is_worth_waiting_for(self, now: Time, pickups: [PickupId]) -> Bool {
-  @is_within_patience(now) and @owes_answer(now, pickups)
+  @patience.is_waiting(now) and @owes_answer(now, pickups)
 }
 
 // Whether the truck's next bid may win against `price`, to judge by its last one. Only a winner
@@ -218,34 +175,36 @@ fn Bidder.forget_stale_prices(edit self, now: Time, pickups: [PickupId]) {
   @prices.retain((pickup, _) => on_sale.has(pickup))
 }
 
-// Returns whether to radio the truck now, given the pickups that it could bid on.
-pub fn Bidder.take_turn(edit self, now: Time, pickups: [PickupId]) -> Bool {
+// Brings the truck's prices and the wait for it up to this second, given the pickups that it could
+// bid on. Returns the message to radio it, if one is due.
+pub fn Bidder.tick(edit self, now: Time, pickups: [PickupId]) -> ToTruck? {
   @forget_stale_prices(now, pickups)
   is_owing = @owes_answer(now, pickups)
-  match @owing_since {
-    none => if is_owing {
-      @owing_since = now
-      @next_try = now
-    }
-    // A lull doesn't restore patience that has run out, or each decline would mean a new wait.
-    some(since) => {
-      has_answered = not @must_bid_again and @priced_at >= since
-      if not is_owing and (has_answered or @is_within_patience(now)) {
-        // A short silence is forgiven only in a truck that has answered since the breakdown.
-        if @answered_at is none { @earlier_waits += now - since }
-        @owing_since = none
-      }
-    }
-  }
+  @time_wait(now, is_owing)
 
-  if not @was_given_up_on(now) {
-    @give_up_at = if is_owing { @end_of_patience(now) } else { none }
-  }
+  is_due = now >= @next_try and (is_owing or @has_aging_bids(now, pickups))
+  if is_due { @ask(now, pickups) } else { none }
+}
 
-  // Bids are renewed halfway through their life, so that no sale has to wait for that.
-  is_aging = not pickups.is_empty() and now - @priced_at > @timing.bid_life_seconds / 2
-  if now < @next_try or not (is_owing or is_aging) { return false }
+// The first message of a wait isn't a retry, and so is due at once.
+fn Bidder.time_wait(edit self, now: Time, is_owing: Bool) {
+  if is_owing {
+    is_new_wait = @patience.tick_owing(now)
+    if is_new_wait { @next_try = now }
+  } else {
+    @patience.tick_idle(now, if @must_bid_again { none } else { some(@priced_at) })
+  }
+}
+
+// Bids are renewed halfway through their life, so that no sale has to wait for that.
+fn Bidder.has_aging_bids(self, now: Time, pickups: [PickupId]) -> Bool {
+  not pickups.is_empty() and now - @priced_at > @timing.bid_life_seconds / 2
+}
+
+// Returns the truck's unanswered award, or else a call for its bids, and records that as sent.
+fn Bidder.ask(edit self, now: Time, pickups: [PickupId]) -> ToTruck {
   @next_try = now + @timing.retry_seconds
-  if @award is none { @after_calls = max(@after_calls, now + 1) }
-  true
+  if @award is some(award) { return :award(award) }
+  @after_calls = max(@after_calls, now + 1)
+  :call(Call { asked_at: now, pickups })
 }

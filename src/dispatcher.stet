@@ -13,7 +13,7 @@ import ./bidder { Bidder }
 import ./clock { Time }
 import ./ledger { Ledger }
 import ./planner { Price }
-import ./protocol { Award, Call, Report, Timing, ToDispatcher, ToTruck }
+import ./protocol { Award, Report, Timing, ToDispatcher, ToTruck }
 import ./roster { PickupId, Roster, TruckId }
 
 // A pickup has no backup once that has declined this many awards of it.
@@ -123,10 +123,10 @@ fn Dispatcher.hear_report(edit self, now: Time, sender: TruckId, report: Report)
 
   if report.is_broken { @bidders[sender].hear_breakdown() }
   for truck in 0..@bidders.size {
-    if not @lots_for(truck, now, freed).is_empty() { @bidders[truck].begin_auction() }
+    if not @lots_for(truck, now, freed).is_empty() { @bidders[truck].patience.begin_auction() }
   }
 
-  if not @needs_answer_from(sender, now) { @bidders[sender].restore_patience() }
+  if not @needs_answer_from(sender, now) { @bidders[sender].patience.restore() }
 }
 
 // This goes by the list, since a Bidder keeps a settled award until the next tick.
@@ -168,7 +168,7 @@ pub fn Dispatcher.tick(edit self, now: Time) -> List<(TruckId, ToTruck)> {
   lots = List.filled_by(@bidders.size, truck => @lots_for(truck, now, unserved))
   var messages = List<(TruckId, ToTruck)>()
   for truck, pickups in lots {
-    if @message_for(truck, now, pickups) is some(message) { messages.push((truck, message)) }
+    if @tick_bidder(truck, now, pickups) is some(message) { messages.push((truck, message)) }
   }
 
   // For most of the day there's nothing to sell.
@@ -203,14 +203,14 @@ fn Dispatcher.is_asked_about(self, truck: TruckId, now: Time, id: PickupId) -> B
     and now <= crew.deadline_for(pickup)
 }
 
-fn Dispatcher.message_for(edit self, truck: TruckId, now: Time, pickups: [PickupId]) -> ToTruck? {
+// Drops an award that the list has settled, and then runs the truck's Bidder for a second.
+fn Dispatcher.tick_bidder(edit self, truck: TruckId, now: Time, pickups: [PickupId]) -> ToTruck? {
   edit heard = @bidders[truck]
   if heard.award is some(award) and not @ledger.is_awaiting(truck, award) {
     heard.set_award(now, none)
   }
 
-  if not heard.take_turn(now, pickups) { return none }
-  if heard.award is some(award) { :award(award) } else { :call(Call { asked_at: now, pickups }) }
+  heard.tick(now, pickups)
 }
 
 fn Dispatcher.is_urgent(self, pickup: PickupId) -> Bool { @roster.pickups[pickup].is_urgent }
@@ -219,7 +219,7 @@ fn Dispatcher.is_urgent(self, pickup: PickupId) -> Bool { @roster.pickups[pickup
 // bid on one or to answer an urgent award.
 fn Dispatcher.may_take_urgent(self, truck: TruckId, now: Time, lots: [PickupId]) -> Bool {
   heard = @bidders[truck]
-  is_in_touch = heard.is_in_touch(now)
+  is_in_touch = heard.patience.is_in_touch(now)
   if is_in_touch and heard.award is some(award) and @is_urgent(award.pickup) { return true }
   lots.any(pickup => @is_urgent(pickup) and (is_in_touch or heard.price(now, pickup) is not none))
 }
@@ -302,7 +302,9 @@ fn Dispatcher.is_held(self, hold: Hold, now: Time, offer: Offer) -> Bool {
   if hold.is_urgent_only and not @is_urgent(offer.pickup) { return true }
   if @backup_for(offer.pickup) is some(backup) {
     if offer.truck == backup {
-      if not @bidders[backup].was_given_up_on(now) { return @is_backup_held(hold, now, offer) }
+      if not @bidders[backup].patience.was_given_up_on(now) {
+        return @is_backup_held(hold, now, offer)
+      }
 
       // A lower bid may be held for the backup's next one, and this mustn't win meanwhile.
       if @is_outbid(hold, now, offer) { return true }
@@ -341,7 +343,7 @@ fn Dispatcher.is_held_for_backup(
   backup: TruckId,
 ) -> Bool {
   heard = @bidders[backup]
-  has_bid = heard.price(now, offer.pickup) is not none and not heard.was_given_up_on(now)
+  has_bid = heard.price(now, offer.pickup) is not none and not heard.patience.was_given_up_on(now)
   (has_bid or hold.awaited.has(backup))
     and @is_asked_about(backup, now, offer.pickup)
     and not heard.yields_as_backup(offer.pickup, offer.price)
@@ -401,7 +403,7 @@ proof fn no_better_bid_is_held(office: Dispatcher, hold: Hold, now: Time, best: 
 spec fn Dispatcher.favored_truck(self, pickup: PickupId, now: Time) -> TruckId? {
   backup = try @roster.crews[@roster.pickups[pickup].truck].backup
   heard = @bidders[backup]
-  if heard.was_given_up_on(now) or heard.declines_of(pickup) >= 3 { none } else { backup }
+  if heard.patience.was_given_up_on(now) or heard.declines_of(pickup) >= 3 { none } else { backup }
 }
 
 // That truck for the offer's pickup, if it's another truck and is still asked about it.

@@ -1,6 +1,6 @@
 import random
 import ./planner { Quote }
-import ./protocol { Bids, Report }
+import ./protocol { Bids, Call, Report }
 import ./roster { Crew, Pickup }
 import ./samples {
   crew_until, crew_with_overtime, pickup_on, straight_road, urgent_on, with_backups,
