@@ -1,13 +1,9 @@
 // The rules that the dispatcher follows. It knows the roster and what it hears.
 //
-// Each waste has its own auction, which sells one pickup at a time, cheapest first. A winner has to
-// bid again before it wins more, since a street next to the one it won is now cheap and it has less
-// room. Meanwhile the pickups that it was lowest on are held back, and the others go on selling.
-// But no ordinary pickup is sold while an urgent one may still find a truck.
-//
-// A pickup's backup is waited for, and wins at any price, unless it would need overtime and another
-// truck wouldn't. A bid from before the dispatcher gave up on it counts as any other truck's, and
-// so does its bid on a pickup that it keeps declining.
+// This file handles messages and makes awards. winner.stet picks the bid that wins, and
+// winner_proof.stet has the terms and the lemma for what's claimed of that pick.
+part winner, winner_proof
+
 import ./agreement { after_hearing }
 import ./bidder { Bidder }
 import ./clock { Time }
@@ -15,9 +11,6 @@ import ./ledger { Ledger }
 import ./planner { Price }
 import ./protocol { Award, Report, Timing, ToDispatcher, ToTruck }
 import ./roster { PickupId, Roster, TruckId }
-
-// A pickup has no backup once that has declined this many awards of it.
-const backup_decline_limit = 3
 
 pub type Dispatcher {
   pub readonly ledger: Ledger,
@@ -39,8 +32,6 @@ pub type Dispatcher {
       award.pickup == id and truck < @bidders.size and @bidders[truck].award == award
     }
   }
-
-data Offer { truck: TruckId, pickup: PickupId, price: Price }
 
 pub fn Dispatcher.new(roster: Frozen<Roster>, timing: Timing) -> Dispatcher {
   var by_waste = Map<Text, List<TruckId>>()
@@ -184,6 +175,15 @@ pub fn Dispatcher.tick(edit self, now: Time) -> List<(TruckId, ToTruck)> {
   messages
 }
 
+fn Dispatcher.award(edit self, now: Time, offer: Offer) {
+  proved require @is_fresh(offer, now)
+
+  @awards_made += 1
+  award = Award { number: @awards_made, pickup: offer.pickup, price: offer.price }
+  @ledger.record_award(offer.truck, award)
+  @bidders[offer.truck].set_award(now, award)
+}
+
 // The unserved pickups that a truck might take, as far as the dispatcher knows.
 fn Dispatcher.lots_for(self, truck: TruckId, now: Time, unserved: [PickupId]) -> List<PickupId> {
   if not @is_working(truck, now) { return [] }
@@ -211,216 +211,4 @@ fn Dispatcher.tick_bidder(edit self, truck: TruckId, now: Time, pickups: [Pickup
   }
 
   heard.tick(now, pickups)
-}
-
-fn Dispatcher.is_urgent(self, pickup: PickupId) -> Bool { @roster.pickups[pickup].is_urgent }
-
-// Whether the truck has a fresh bid on an urgent pickup among its lots, or is being waited for to
-// bid on one or to answer an urgent award.
-fn Dispatcher.may_take_urgent(self, truck: TruckId, now: Time, lots: [PickupId]) -> Bool {
-  heard = @bidders[truck]
-  is_in_touch = heard.patience.is_in_touch(now)
-  if is_in_touch and heard.award is some(award) and @is_urgent(award.pickup) { return true }
-  lots.any(pickup => @is_urgent(pickup) and (is_in_touch or heard.price(now, pickup) is not none))
-}
-
-// The lowest fresh bid from these trucks that isn't held back. A tie goes to the truck, and then
-// the pickup, that's first in the roster.
-fn Dispatcher.winning_offer(self, trucks: [TruckId], now: Time, lots: [List<PickupId>]) -> Offer? {
-  claim if result is some(offer) { @is_fresh(offer, now) }
-
-  // No fresh bid on the same pickup is lower, unless the winner has a backup's place. Even that
-  // isn't sent into overtime while another truck would need none.
-  claim if result is some(offer) {
-    every truck in trucks {
-      if lots[truck].has(offer.pickup) and @bidders[truck].price(now, offer.pickup) is some(price) {
-        offer.price <= price
-          or (@favored_truck(offer.pickup, now) == offer.truck
-            and (offer.price.overtime == 0 or price.overtime > 0))
-      }
-    }
-  }
-
-  // While a backup has its place and is asked, its fresh bid loses only to spare it overtime.
-  claim if result is some(offer)
-      and @passed_backup(offer, now) is some(backup)
-      and @bidders[backup].price(now, offer.pickup) is some(price) {
-    price.overtime > 0 and offer.price.overtime == 0
-  }
-
-  // An ordinary pickup never wins while there's a fresh bid on an urgent one.
-  claim if result is some(offer) and not @roster.pickups[offer.pickup].is_urgent {
-    every truck in trucks {
-      every pickup in lots[truck] {
-        not @roster.pickups[pickup].is_urgent or @bidders[truck].price(now, pickup) is none
-      }
-    }
-  }
-
-  hold = Hold {
-    trucks,
-    lots,
-    awaited: trucks.filter(truck => @bidders[truck].is_worth_waiting_for(now, lots[truck])),
-    is_urgent_only: trucks.any(truck => @may_take_urgent(truck, now, lots[truck])),
-  }
-
-  var best: Offer? = none
-  for done, truck in trucks {
-    invariant if best is some(offer) { not @is_held(hold, now, offer) }
-    invariant every other in trucks[..done] { @none_beats(best, hold, now, other, lots[other]) }
-
-    for seen, pickup in lots[truck] {
-      invariant if best is some(offer) { not @is_held(hold, now, offer) }
-      invariant every other in trucks[..done] { @none_beats(best, hold, now, other, lots[other]) }
-      invariant @none_beats(best, hold, now, truck, lots[truck][..seen])
-
-      price = @bidders[truck].price(now, pickup) else continue
-      if best is some(offer) and offer.price <= price { continue }
-      offer = Offer { truck, pickup, price }
-      if not @is_held(hold, now, offer) { best = offer }
-    }
-  }
-
-  proof if best is some(offer) { no_better_bid_is_held(self, hold, now, offer) }
-  best
-}
-
-fn Dispatcher.backup_for(self, pickup: PickupId) -> TruckId? {
-  backup = try @roster.backup_for(pickup)
-  if @bidders[backup].declines_of(pickup) < backup_decline_limit { backup } else { none }
-}
-
-// What keeps a fresh bid from winning just now.
-data Hold {
-  trucks: [TruckId],
-  lots: [List<PickupId>],
-  awaited: List<TruckId>,
-  is_urgent_only: Bool,
-}
-
-fn Dispatcher.is_held(self, hold: Hold, now: Time, offer: Offer) -> Bool {
-  if hold.is_urgent_only and not @is_urgent(offer.pickup) { return true }
-  if @backup_for(offer.pickup) is some(backup) {
-    if offer.truck == backup {
-      if not @bidders[backup].patience.was_given_up_on(now) {
-        return @is_backup_held(hold, now, offer)
-      }
-
-      // A lower bid may be held for the backup's next one, and this mustn't win meanwhile.
-      if @is_outbid(hold, now, offer) { return true }
-    } else if @is_held_for_backup(hold, now, offer, backup) {
-      return true
-    }
-  }
-
-  hold.awaited.any(rival => @bidders[rival].may_beat(now, offer.pickup, offer.price))
-}
-
-fn Dispatcher.is_outbid(self, hold: Hold, now: Time, offer: Offer) -> Bool {
-  hold.trucks.any(
-    rival => @bidders[rival].price(now, offer.pickup) is some(price)
-      and (price, rival) < (offer.price, offer.truck)
-      and hold.lots[rival].has(offer.pickup)
-  )
-}
-
-// Whether the backup's own offer is beaten, or has to wait for another truck's bid.
-fn Dispatcher.is_backup_held(self, hold: Hold, now: Time, offer: Offer) -> Bool {
-  hold.awaited.any(rival => @bidders[rival].may_beat_backup(offer.pickup, offer.price))
-    or hold.trucks.any(
-      rival => @bidders[rival].price(now, offer.pickup) is some(price)
-        and price.avoids_overtime_of(offer.price)
-        and hold.lots[rival].has(offer.pickup)
-    )
-}
-
-// Whether another truck's offer is beaten by the backup's bid, or has to wait for it.
-fn Dispatcher.is_held_for_backup(
-  self,
-  hold: Hold,
-  now: Time,
-  offer: Offer,
-  backup: TruckId,
-) -> Bool {
-  heard = @bidders[backup]
-  has_bid = heard.price(now, offer.pickup) is not none and not heard.patience.was_given_up_on(now)
-  (has_bid or hold.awaited.has(backup))
-    and @is_asked_about(backup, now, offer.pickup)
-    and not heard.yields_as_backup(offer.pickup, offer.price)
-}
-
-// Whether none of the truck's fresh bids on these lots could win for less than `best`.
-spec fn Dispatcher.none_beats(
-  self,
-  best: Offer?,
-  hold: Hold,
-  now: Time,
-  truck: TruckId,
-  lots: [PickupId],
-) -> Bool {
-  every pickup in lots {
-    if @bidders[truck].price(now, pickup) is some(price) {
-      (best is some(offer) and offer.price <= price)
-        or @is_held(hold, now, Offer { truck, pickup, price })
-    }
-  }
-}
-
-// Unless it has a backup's place, the best bid that isn't held is the lowest on its pickup.
-proof fn no_better_bid_is_held(office: Dispatcher, hold: Hold, now: Time, best: Offer) {
-  require every truck in hold.trucks { truck < office.bidders.size and truck < hold.lots.size }
-  require not office.is_held(hold, now, best)
-  require every truck in hold.trucks { office.none_beats(best, hold, now, truck, hold.lots[truck]) }
-
-  spec pickup = best.pickup
-  spec backup = office.backup_for(pickup)
-  claim office.favored_truck(pickup, now) == best.truck or every truck in hold.trucks {
-    if hold.lots[truck].has(pickup) and office.bidders[truck].price(now, pickup) is some(price) {
-      best.price <= price
-    }
-  }
-
-  if backup == best.truck { return }
-
-  // Backups aside, whatever holds a price also holds any higher one.
-  prove every truck in hold.trucks {
-    if backup != truck
-        and office.bidders[truck].price(now, pickup) is some(price)
-        and price < best.price {
-      not office.is_held(hold, now, Offer { truck, pickup, price })
-    }
-  }
-
-  // A truck that held the backup's bid would have held or beaten this one.
-  prove if backup is some(truck)
-      and office.bidders[truck].price(now, pickup) is some(price)
-      and price < best.price {
-    not office.is_held(hold, now, Offer { truck, pickup, price })
-  }
-}
-
-// The truck whose bid on this pickup has a backup's place.
-spec fn Dispatcher.favored_truck(self, pickup: PickupId, now: Time) -> TruckId? {
-  backup = try @roster.crews[@roster.pickups[pickup].truck].backup
-  heard = @bidders[backup]
-  if heard.patience.was_given_up_on(now) or heard.declines_of(pickup) >= 3 { none } else { backup }
-}
-
-// That truck for the offer's pickup, if it's another truck and is still asked about it.
-spec fn Dispatcher.passed_backup(self, offer: Offer, now: Time) -> TruckId? {
-  backup = try @favored_truck(offer.pickup, now)
-  if backup != offer.truck and @is_asked_about(backup, now, offer.pickup) { backup } else { none }
-}
-
-spec fn Dispatcher.is_fresh(self, offer: Offer, now: Time) -> Bool {
-  offer.truck < @bidders.size and @bidders[offer.truck].price(now, offer.pickup) == offer.price
-}
-
-fn Dispatcher.award(edit self, now: Time, offer: Offer) {
-  proved require @is_fresh(offer, now)
-
-  @awards_made += 1
-  award = Award { number: @awards_made, pickup: offer.pickup, price: offer.price }
-  @ledger.record_award(offer.truck, award)
-  @bidders[offer.truck].set_award(now, award)
 }
