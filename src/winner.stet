@@ -15,19 +15,23 @@ const backup_decline_limit = 3
 
 data Offer { truck: TruckId, pickup: PickupId, price: Price }
 
-fn Dispatcher.is_urgent(self, pickup: PickupId) -> Bool { @roster.pickups[pickup].is_urgent }
-
-// Whether the truck has a fresh bid on an urgent pickup among its lots, or is being waited for to
-// bid on one or to answer an urgent award.
-fn Dispatcher.may_take_urgent(self, truck: TruckId, now: Time, lots: [PickupId]) -> Bool {
-  heard = @bidders[truck]
-  is_in_touch = heard.patience.is_in_touch(now)
-  if is_in_touch and heard.award is some(award) and @is_urgent(award.pickup) { return true }
-  lots.any(pickup => @is_urgent(pickup) and (is_in_touch or heard.price(now, pickup) is not none))
+// One waste's auction, in one second.
+data Round {
+  now: Time,
+  trucks: [TruckId],
+  lots: [List<PickupId>],  // what each truck of the fleet is asked about
+  awaited: List<TruckId>,  // the trucks that owe an answer, and are still waited for
+  is_urgent_only: Bool,    // an urgent pickup may still find a truck
 }
 
-// The lowest fresh bid from these trucks that isn't held back. A tie goes to the truck, and then
-// the pickup, that's first in the roster.
+// Where a pickup's backup stands.
+type Place =
+  | vacant           // there's no backup, or it has declined the pickup too often
+  | kept(TruckId)    // it's waited for, and its bid beats cheaper ones
+  | lapsed(TruckId)  // it was given up on since its last bid, but its next may be waited for
+
+// The lowest fresh bid from these trucks that can win now. A tie goes to the truck, and then the
+// pickup, that's first in the roster.
 fn Dispatcher.winning_offer(self, trucks: [TruckId], now: Time, lots: [List<PickupId>]) -> Offer? {
   claim if result is some(offer) { @is_fresh(offer, now) }
 
@@ -59,7 +63,8 @@ fn Dispatcher.winning_offer(self, trucks: [TruckId], now: Time, lots: [List<Pick
     }
   }
 
-  hold = Hold {
+  round = Round {
+    now,
     trucks,
     lots,
     awaited: trucks.filter(truck => @bidders[truck].is_worth_waiting_for(now, lots[truck])),
@@ -68,85 +73,99 @@ fn Dispatcher.winning_offer(self, trucks: [TruckId], now: Time, lots: [List<Pick
 
   var best: Offer? = none
   for done, truck in trucks {
-    invariant if best is some(offer) { not @is_held(hold, now, offer) }
-    invariant every other in trucks[..done] { @none_beats(best, hold, now, other, lots[other]) }
+    invariant if best is some(offer) { @can_win(round, offer) }
+    invariant every other in trucks[..done] { @none_beats(best, round, other, lots[other]) }
 
     for seen, pickup in lots[truck] {
-      invariant if best is some(offer) { not @is_held(hold, now, offer) }
-      invariant every other in trucks[..done] { @none_beats(best, hold, now, other, lots[other]) }
-      invariant @none_beats(best, hold, now, truck, lots[truck][..seen])
+      invariant if best is some(offer) { @can_win(round, offer) }
+      invariant every other in trucks[..done] { @none_beats(best, round, other, lots[other]) }
+      invariant @none_beats(best, round, truck, lots[truck][..seen])
 
       price = @bidders[truck].price(now, pickup) else continue
       if best is some(offer) and offer.price <= price { continue }
       offer = Offer { truck, pickup, price }
-      if not @is_held(hold, now, offer) { best = offer }
+      if @can_win(round, offer) { best = offer }
     }
   }
 
-  proof if best is some(offer) { no_better_bid_is_held(self, hold, now, offer) }
+  proof if best is some(offer) { the_winner_is_lowest(self, round, offer) }
   best
 }
 
-fn Dispatcher.backup_for(self, pickup: PickupId) -> TruckId? {
-  backup = try @roster.backup_for(pickup)
-  if @bidders[backup].declines_of(pickup) < backup_decline_limit { backup } else { none }
+fn Dispatcher.is_urgent(self, pickup: PickupId) -> Bool { @roster.pickups[pickup].is_urgent }
+
+// Whether the truck has a fresh bid on an urgent pickup among its lots, or is being waited for to
+// bid on one or to answer an urgent award.
+fn Dispatcher.may_take_urgent(self, truck: TruckId, now: Time, lots: [PickupId]) -> Bool {
+  heard = @bidders[truck]
+  is_in_touch = heard.patience.is_in_touch(now)
+  if is_in_touch and heard.award is some(award) and @is_urgent(award.pickup) { return true }
+  lots.any(pickup => @is_urgent(pickup) and (is_in_touch or heard.price(now, pickup) is not none))
 }
 
-// What keeps a fresh bid from winning just now.
-data Hold {
-  trucks: [TruckId],
-  lots: [List<PickupId>],
-  awaited: List<TruckId>,
-  is_urgent_only: Bool,
+fn Dispatcher.backup_place(self, pickup: PickupId, now: Time) -> Place {
+  backup = @roster.backup_for(pickup) else return :vacant
+  heard = @bidders[backup]
+  if heard.declines_of(pickup) >= backup_decline_limit { return :vacant }
+  if heard.patience.was_given_up_on(now) { :lapsed(backup) } else { :kept(backup) }
 }
 
-fn Dispatcher.is_held(self, hold: Hold, now: Time, offer: Offer) -> Bool {
-  if hold.is_urgent_only and not @is_urgent(offer.pickup) { return true }
-  if @backup_for(offer.pickup) is some(backup) {
-    if offer.truck == backup {
-      if not @bidders[backup].patience.was_given_up_on(now) {
-        return @is_backup_held(hold, now, offer)
-      }
+// Whether a fresh bid is in the running. The lowest of those wins.
+fn Dispatcher.can_win(self, round: Round, offer: Offer) -> Bool {
+  if round.is_urgent_only and not @is_urgent(offer.pickup) { return false }
+  place = @backup_place(offer.pickup, round.now)
+  not @has_lost(round, offer, place) and not @has_to_wait(round, offer, place)
+}
 
-      // A lower bid may be held for the backup's next one, and this mustn't win meanwhile.
-      if @is_outbid(hold, now, offer) { return true }
-    } else if @is_held_for_backup(hold, now, offer, backup) {
-      return true
-    }
+// Whether the offer loses to a bid that's already in, where one of the two is the backup's. Between
+// other trucks, the search for the lowest bid settles that.
+fn Dispatcher.has_lost(self, round: Round, offer: Offer, place: Place) -> Bool {
+  match place {
+    :vacant => false
+    :kept(backup) if backup == offer.truck => offer.price.overtime > 0
+      and @has_bid_where(round, offer.pickup, (price, _) => price.avoids_overtime_of(offer.price))
+    :kept(backup) => @bidders[backup].price(round.now, offer.pickup) is not none
+      and @may_lose_to_backup(round, offer, backup)
+    // A lower bid may have to wait for the backup's next one, and its last mustn't win meanwhile.
+    :lapsed(backup) => backup == offer.truck
+      and @has_bid_where(
+        round,
+        offer.pickup,
+        (price, rival) => (price, rival) < (offer.price, backup),
+      )
+  }
+}
+
+// Whether the offer may lose to a bid that's still to come.
+fn Dispatcher.has_to_wait(self, round: Round, offer: Offer, place: Place) -> Bool {
+  if place == :kept(offer.truck) {
+    return round.awaited.any(rival => @bidders[rival].may_beat_backup(offer.pickup, offer.price))
   }
 
-  hold.awaited.any(rival => @bidders[rival].may_beat(now, offer.pickup, offer.price))
+  waits_for_backup = place is :kept(backup) | :lapsed(backup)
+    and backup != offer.truck
+    and round.awaited.has(backup)
+    and @may_lose_to_backup(round, offer, backup)
+  waits_for_backup
+    or round.awaited.any(rival => @bidders[rival].may_beat(round.now, offer.pickup, offer.price))
 }
 
-fn Dispatcher.is_outbid(self, hold: Hold, now: Time, offer: Offer) -> Bool {
-  hold.trucks.any(
-    rival => @bidders[rival].price(now, offer.pickup) is some(price)
-      and (price, rival) < (offer.price, offer.truck)
-      and hold.lots[rival].has(offer.pickup)
+// Whether a truck that's asked about the pickup has a fresh bid on it that passes the test.
+fn Dispatcher.has_bid_where(
+  self,
+  round: Round,
+  pickup: PickupId,
+  passes: fn(Price, TruckId) -> Bool,
+) -> Bool {
+  round.trucks.any(
+    truck => @bidders[truck].price(round.now, pickup) is some(price)
+      and passes(price, truck)
+      and round.lots[truck].has(pickup)
   )
 }
 
-// Whether the backup's own offer is beaten, or has to wait for another truck's bid.
-fn Dispatcher.is_backup_held(self, hold: Hold, now: Time, offer: Offer) -> Bool {
-  hold.awaited.any(rival => @bidders[rival].may_beat_backup(offer.pickup, offer.price))
-    or hold.trucks.any(
-      rival => @bidders[rival].price(now, offer.pickup) is some(price)
-        and price.avoids_overtime_of(offer.price)
-        and hold.lots[rival].has(offer.pickup)
-    )
-}
-
-// Whether another truck's offer is beaten by the backup's bid, or has to wait for it.
-fn Dispatcher.is_held_for_backup(
-  self,
-  hold: Hold,
-  now: Time,
-  offer: Offer,
-  backup: TruckId,
-) -> Bool {
-  heard = @bidders[backup]
-  has_bid = heard.price(now, offer.pickup) is not none and not heard.patience.was_given_up_on(now)
-  (has_bid or hold.awaited.has(backup))
-    and @is_asked_about(backup, now, offer.pickup)
-    and not heard.yields_as_backup(offer.pickup, offer.price)
+// Whether the backup is still asked about the pickup, and needn't yield it for its overtime.
+fn Dispatcher.may_lose_to_backup(self, round: Round, offer: Offer, backup: TruckId) -> Bool {
+  @is_asked_about(backup, round.now, offer.pickup)
+    and not @bidders[backup].yields_as_backup(offer.pickup, offer.price)
 }

@@ -23,48 +23,55 @@ spec fn Dispatcher.is_fresh(self, offer: Offer, now: Time) -> Bool {
 spec fn Dispatcher.none_beats(
   self,
   best: Offer?,
-  hold: Hold,
-  now: Time,
+  round: Round,
   truck: TruckId,
   lots: [PickupId],
 ) -> Bool {
   every pickup in lots {
-    if @bidders[truck].price(now, pickup) is some(price) {
+    if @bidders[truck].price(round.now, pickup) is some(price) {
       (best is some(offer) and offer.price <= price)
-        or @is_held(hold, now, Offer { truck, pickup, price })
+        or not @can_win(round, Offer { truck, pickup, price })
     }
   }
 }
 
-// Unless it has a backup's place, the best bid that isn't held is the lowest on its pickup.
-proof fn no_better_bid_is_held(office: Dispatcher, hold: Hold, now: Time, best: Offer) {
-  require every truck in hold.trucks { truck < office.bidders.size and truck < hold.lots.size }
-  require not office.is_held(hold, now, best)
-  require every truck in hold.trucks { office.none_beats(best, hold, now, truck, hold.lots[truck]) }
+spec fn Place.holder(self) -> TruckId? {
+  match self {
+    :vacant => none
+    :kept(backup) | :lapsed(backup) => backup
+  }
+}
 
+// Unless it has a backup's place, the best bid that can win is the lowest on its pickup.
+proof fn the_winner_is_lowest(office: Dispatcher, round: Round, best: Offer) {
+  require every truck in round.trucks { truck < office.bidders.size and truck < round.lots.size }
+  require office.can_win(round, best)
+  require every truck in round.trucks { office.none_beats(best, round, truck, round.lots[truck]) }
+
+  spec now = round.now
   spec pickup = best.pickup
-  spec backup = office.backup_for(pickup)
-  claim office.favored_truck(pickup, now) == best.truck or every truck in hold.trucks {
-    if hold.lots[truck].has(pickup) and office.bidders[truck].price(now, pickup) is some(price) {
+  spec backup = office.backup_place(pickup, now).holder()
+  claim office.favored_truck(pickup, now) == best.truck or every truck in round.trucks {
+    if round.lots[truck].has(pickup) and office.bidders[truck].price(now, pickup) is some(price) {
       best.price <= price
     }
   }
 
   if backup == best.truck { return }
 
-  // Backups aside, whatever holds a price also holds any higher one.
-  prove every truck in hold.trucks {
+  // Backups aside, whatever keeps a price from winning does so for any higher one.
+  prove every truck in round.trucks {
     if backup != truck
         and office.bidders[truck].price(now, pickup) is some(price)
         and price < best.price {
-      not office.is_held(hold, now, Offer { truck, pickup, price })
+      office.can_win(round, Offer { truck, pickup, price })
     }
   }
 
-  // A truck that held the backup's bid would have held or beaten this one.
+  // A truck that kept the backup's bid from winning would have done so for this one.
   prove if backup is some(truck)
       and office.bidders[truck].price(now, pickup) is some(price)
       and price < best.price {
-    not office.is_held(hold, now, Offer { truck, pickup, price })
+    office.can_win(round, Offer { truck, pickup, price })
   }
 }
