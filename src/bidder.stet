@@ -182,7 +182,7 @@ pub fn Bidder.tick(edit self, now: Time, pickups: [PickupId]) -> ToTruck? {
   is_owing = @owes_answer(now, pickups)
   @time_wait(now, is_owing)
 
-  is_due = now >= @next_try and (is_owing or @has_aging_bids(now, pickups))
+  is_due = (is_owing or @has_aging_bids(now, pickups)) and now >= @next_try
   if is_due { @ask(now, pickups) } else { none }
 }
 
@@ -192,7 +192,7 @@ fn Bidder.time_wait(edit self, now: Time, is_owing: Bool) {
     is_new_wait = @patience.tick_owing(now)
     if is_new_wait { @next_try = now }
   } else {
-    @patience.tick_idle(now, if @must_bid_again { none } else { some(@priced_at) })
+    @patience.tick_idle(now, since => not @must_bid_again and @priced_at >= since)
   }
 }
 

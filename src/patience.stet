@@ -50,15 +50,13 @@ fn Patience.time_to_give_up(self, now: Time) -> Time {
   @give_up_at else (now + @seconds)
 }
 
-// Counts a second in which the truck owes nothing. `priced_at` is the time of the latest call that
-// it has bid on since its last award.
-pub fn Patience.tick_idle(edit self, now: Time, priced_at: Time?) {
+// Counts a second in which the truck owes nothing, which may end a wait.
+pub fn Patience.tick_idle(edit self, now: Time, has_bid_since: fn(Time) -> Bool) {
   if not @was_given_up_on(now) { @give_up_at = none }
   since = @owing_since else return
 
   // A lull doesn't restore patience that has run out, or each decline would mean a new wait.
-  has_answered = priced_at is some(time) and time >= since
-  if not has_answered and not @is_waiting(now) { return }
+  if not has_bid_since(since) and not @is_waiting(now) { return }
 
   // A short silence is forgiven only in a truck that has answered since the breakdown.
   if @answered_at is none { @earlier_waits += now - since }

@@ -125,7 +125,7 @@ fn Dispatcher.has_lost(self, round: Round, offer: Offer, place: Place) -> Bool {
     :kept(backup) if backup == offer.truck => offer.price.overtime > 0
       and @has_bid_where(round, offer.pickup, (price, _) => price.avoids_overtime_of(offer.price))
     :kept(backup) => @bidders[backup].price(round.now, offer.pickup) is not none
-      and @may_lose_to_backup(round, offer, backup)
+      and @backup_contests(round, offer, backup)
     // A lower bid may have to wait for the backup's next one, and its last mustn't win meanwhile.
     :lapsed(backup) => backup == offer.truck
       and @has_bid_where(
@@ -145,7 +145,7 @@ fn Dispatcher.has_to_wait(self, round: Round, offer: Offer, place: Place) -> Boo
   waits_for_backup = place is :kept(backup) | :lapsed(backup)
     and backup != offer.truck
     and round.awaited.has(backup)
-    and @may_lose_to_backup(round, offer, backup)
+    and @backup_contests(round, offer, backup)
   waits_for_backup
     or round.awaited.any(rival => @bidders[rival].may_beat(round.now, offer.pickup, offer.price))
 }
@@ -165,7 +165,7 @@ fn Dispatcher.has_bid_where(
 }
 
 // Whether the backup is still asked about the pickup, and needn't yield it for its overtime.
-fn Dispatcher.may_lose_to_backup(self, round: Round, offer: Offer, backup: TruckId) -> Bool {
+inline fn Dispatcher.backup_contests(self, round: Round, offer: Offer, backup: TruckId) -> Bool {
   @is_asked_about(backup, round.now, offer.pickup)
     and not @bidders[backup].yields_as_backup(offer.pickup, offer.price)
 }
