@@ -30,8 +30,8 @@ type Place =
   | kept(TruckId)    // it's waited for, and its bid beats cheaper ones
   | lapsed(TruckId)  // it was given up on since its last bid, but its next may be waited for
 
-// The lowest fresh bid from these trucks that can win now. A tie goes to the truck, and then the
-// pickup, that's first in the roster.
+// The lowest fresh bid from these trucks that isn't ruled out. A tie goes to the truck, and then
+// the pickup, that's first in the roster.
 fn Dispatcher.winning_offer(self, trucks: [TruckId], now: Time, lots: [List<PickupId>]) -> Offer? {
   claim if result is some(offer) { @is_fresh(offer, now) }
 
@@ -73,18 +73,18 @@ fn Dispatcher.winning_offer(self, trucks: [TruckId], now: Time, lots: [List<Pick
 
   var best: Offer? = none
   for done, truck in trucks {
-    invariant if best is some(offer) { @can_win(round, offer) }
+    invariant if best is some(offer) { not @is_ruled_out(round, offer) }
     invariant every other in trucks[..done] { @none_beats(best, round, other, lots[other]) }
 
     for seen, pickup in lots[truck] {
-      invariant if best is some(offer) { @can_win(round, offer) }
+      invariant if best is some(offer) { not @is_ruled_out(round, offer) }
       invariant every other in trucks[..done] { @none_beats(best, round, other, lots[other]) }
       invariant @none_beats(best, round, truck, lots[truck][..seen])
 
       price = @bidders[truck].price(now, pickup) else continue
       if best is some(offer) and offer.price <= price { continue }
       offer = Offer { truck, pickup, price }
-      if @can_win(round, offer) { best = offer }
+      if not @is_ruled_out(round, offer) { best = offer }
     }
   }
 
@@ -110,11 +110,11 @@ fn Dispatcher.backup_place(self, pickup: PickupId, now: Time) -> Place {
   if heard.patience.was_given_up_on(now) { :lapsed(backup) } else { :kept(backup) }
 }
 
-// Whether a fresh bid is in the running. The lowest of those wins.
-fn Dispatcher.can_win(self, round: Round, offer: Offer) -> Bool {
-  if round.is_urgent_only and not @is_urgent(offer.pickup) { return false }
+// Whether a fresh bid can't win in this round, however it compares with those on other pickups.
+fn Dispatcher.is_ruled_out(self, round: Round, offer: Offer) -> Bool {
+  if round.is_urgent_only and not @is_urgent(offer.pickup) { return true }
   place = @backup_place(offer.pickup, round.now)
-  not @has_lost(round, offer, place) and not @has_to_wait(round, offer, place)
+  @has_lost(round, offer, place) or @has_to_wait(round, offer, place)
 }
 
 // Whether the offer loses to a bid that's already in, where one of the two is the backup's. Between

@@ -30,7 +30,7 @@ spec fn Dispatcher.none_beats(
   every pickup in lots {
     if @bidders[truck].price(round.now, pickup) is some(price) {
       (best is some(offer) and offer.price <= price)
-        or not @can_win(round, Offer { truck, pickup, price })
+        or @is_ruled_out(round, Offer { truck, pickup, price })
     }
   }
 }
@@ -42,10 +42,10 @@ spec fn Place.holder(self) -> TruckId? {
   }
 }
 
-// Unless it has a backup's place, the best bid that can win is the lowest on its pickup.
+// Unless it has a backup's place, the best bid that isn't ruled out is the lowest on its pickup.
 proof fn the_winner_is_lowest(office: Dispatcher, round: Round, best: Offer) {
   require every truck in round.trucks { truck < office.bidders.size and truck < round.lots.size }
-  require office.can_win(round, best)
+  require not office.is_ruled_out(round, best)
   require every truck in round.trucks { office.none_beats(best, round, truck, round.lots[truck]) }
 
   spec now = round.now
@@ -59,19 +59,19 @@ proof fn the_winner_is_lowest(office: Dispatcher, round: Round, best: Offer) {
 
   if backup == best.truck { return }
 
-  // Backups aside, whatever keeps a price from winning does so for any higher one.
+  // Backups aside, whatever rules out a price also rules out any higher one.
   prove every truck in round.trucks {
     if backup != truck
         and office.bidders[truck].price(now, pickup) is some(price)
         and price < best.price {
-      office.can_win(round, Offer { truck, pickup, price })
+      not office.is_ruled_out(round, Offer { truck, pickup, price })
     }
   }
 
-  // A truck that kept the backup's bid from winning would have done so for this one.
+  // A truck that ruled out the backup's bid would have ruled out or beaten this one.
   prove if backup is some(truck)
       and office.bidders[truck].price(now, pickup) is some(price)
       and price < best.price {
-    office.can_win(round, Offer { truck, pickup, price })
+    not office.is_ruled_out(round, Offer { truck, pickup, price })
   }
 }
