@@ -13,13 +13,33 @@ fn bids(asked_at: Size, first: Quote, second: Quote) -> ToDispatcher {
   :bids(Bids { asked_at, quotes: [(0, first), (1, second)] })
 }
 
+fn bid_on_first(asked_at: Size, seconds: clock.Seconds) -> ToDispatcher {
+  :bids(Bids { asked_at, quotes: [(0, :price(Price(seconds)))] })
+}
+
+fn bid_on_second(asked_at: Size, seconds: clock.Seconds) -> ToDispatcher {
+  :bids(Bids { asked_at, quotes: [(1, :price(Price(seconds)))] })
+}
+
+const breakdown = ToDispatcher.report(Report { collected: [], is_broken: true })
+
+// Runs the dispatcher with nothing more heard, and returns when it sells the pickup.
+fn time_of_sale(edit office: Dispatcher, from: Time, pickup: PickupId) -> Time? {
+  for now in from..9000 {
+    _ = office.tick(now)
+    if office.ledger.statuses[pickup] is not :unserved { return now }
+  }
+
+  none
+}
+
 // Truck 0 has left pickups 0 and 1, and trucks 1 and 2 were called at time 0. Truck 3 takes glass.
 fn after_call(second: Pickup = pickup_on(1), backup: TruckId? = none) -> Dispatcher {
   crew = crew_until(9000)
   crews = [Crew { ..crew, backup }, crew, crew, crew_until(9000, "glass")]
   var office = Dispatcher(straight_road(crews, [pickup_on(0), second]), Timing {})
   expect office.tick(0).is_empty()
-  expect office.receive(0, 0, :report(Report { collected: [], is_broken: true })) == :noted(1)
+  expect office.receive(0, 0, breakdown) == :noted(1)
   expect office.tick(0) == [(1, call(0, [0, 1])), (2, call(0, [0, 1]))]
   office
 }
@@ -46,7 +66,7 @@ test "a winner bids again before the next sale, and its old bids don't count" {
   _ = office.receive(6, 2, bids(0, :price(Price(200)), :price(Price(100))))
   expect office.tick(6).is_empty() and office.ledger.unserved() == [0]
 
-  _ = office.receive(7, 2, :bids(Bids { asked_at: 5, quotes: [(0, :price(Price(301)))] }))
+  _ = office.receive(7, 2, bid_on_first(5, 301))
   _ = office.tick(7)
   expect office.tick(8) == [(1, :award(Award { number: 2, pickup: 0, price: Price(300) }))]
 }
@@ -115,7 +135,7 @@ test "a silent truck is asked again, and holds up the sale for a minute" {
   expect office.ledger.unserved() == [1]
 }
 
-test "a silent truck holds up one sale, and not the next auction too" {
+test "a truck that has been given up on holds up neither the next sale nor a declined one" {
   var office = after_call()
   _ = office.receive(60, 1, bids(0, :price(Price(200)), :price(Price(100))))
   _ = office.tick(60)
@@ -124,7 +144,7 @@ test "a silent truck holds up one sale, and not the next auction too" {
   // Truck 1 wins the last pickup, and declines it after a second in which nothing is for sale.
   for (number, now) in [(2, 61), (3, 64)] {
     _ = office.tick(now)
-    _ = office.receive(now + 1, 1, :bids(Bids { asked_at: now, quotes: [(0, :price(Price(50)))] }))
+    _ = office.receive(now + 1, 1, bid_on_first(now, 50))
     _ = office.tick(now + 1)
     award = Award { number, pickup: 0, price: Price(50) }
     expect office.tick(now + 2) == [(1, :award(award))]
@@ -145,7 +165,7 @@ test "a truck that missed one call as an auction ended is still waited for in th
   _ = office.receive(200, 2, :declined(Award { number: 2, pickup: 1, price: Price(350) }))
 
   _ = office.tick(200)
-  _ = office.receive(201, 2, :bids(Bids { asked_at: 200, quotes: [(1, :price(Price(900)))] }))
+  _ = office.receive(201, 2, bid_on_second(200, 900))
   _ = office.tick(259)
   expect office.ledger.unserved() == [1]
   _ = office.tick(260)
@@ -156,7 +176,7 @@ test "only an answer to its latest call has a truck called again early" {
   var office = after_call()
   _ = office.tick(10)
   asked_at = each(0, 10)
-  _ = office.receive(12, 1, :bids(Bids { asked_at, quotes: [(0, :price(Price(300)))] }))
+  _ = office.receive(12, 1, bid_on_first(asked_at, 300))
   expect office.tick(12).has((1, call(12, [0, 1]))) == (asked_at == 10)
 }
 
@@ -207,18 +227,6 @@ test "after its shift, a truck is called about urgent pickups only, until its ov
   expect office.tick(300).is_empty()
 }
 
-const breakdown = ToDispatcher.report(Report { collected: [], is_broken: true })
-
-// Runs the dispatcher with nothing more heard, and returns when it sells the pickup.
-fn time_of_sale(edit office: Dispatcher, from: Time, pickup: PickupId) -> Time? {
-  for now in from..9000 {
-    _ = office.tick(now)
-    if office.ledger.statuses[pickup] is not :unserved { return now }
-  }
-
-  none
-}
-
 test "a report that settles an award doesn't start the wait for a bid again" {
   var office = after_award()
   _ = office.receive(50, 2, :report(Report { collected: [1], is_broken: false }))
@@ -233,12 +241,7 @@ fn before_second_breakdown() -> Dispatcher {
   var office = Dispatcher(day, Timing {})
   _ = office.receive(0, 0, breakdown)
   _ = office.tick(0)
-  for truck in 1..=3 {
-    _ = office.receive(1, truck, :bids(Bids {
-      asked_at: 0,
-      quotes: [(0, :price(Price(100 * truck)))],
-    }))
-  }
+  for truck in 1..=3 { _ = office.receive(1, truck, bid_on_first(0, 100 * truck)) }
 
   _ = office.tick(1)
   _ = office.receive(2, 1, :accepted(Award { number: 1, pickup: 0, price: Price(100) }))
@@ -263,28 +266,26 @@ test "the waits for a truck that's been silent since a breakdown add up, until i
   _ = office.tick(601)
 
   // Truck 2's bid has just expired. It holds up the sale for 50 seconds, until truck 3 bids less.
-  _ = office.receive(602, 3, :bids(Bids { asked_at: 601, quotes: [(0, :price(Price(300)))] }))
+  _ = office.receive(602, 3, bid_on_first(601, 300))
   _ = office.tick(649)
-  _ = office.receive(650, 3, :bids(Bids { asked_at: 601, quotes: [(0, :price(Price(150)))] }))
+  _ = office.receive(650, 3, bid_on_first(601, 150))
   expect time_of_sale(edit office, 650, 0) == 650
 
   _ = office.tick(651)
   has_answered = each(false, true)
-  if has_answered {
-    _ = office.receive(660, 2, :bids(Bids { asked_at: 649, quotes: [(0, :price(Price(200)))] }))
-  }
+  if has_answered { _ = office.receive(660, 2, bid_on_first(649, 200)) }
 
   _ = office.tick(1299)
   _ = office.receive(1300, 3, :declined(Award { number: 2, pickup: 0, price: Price(150) }))
   _ = office.tick(1300)
-  _ = office.receive(1301, 3, :bids(Bids { asked_at: 1300, quotes: [(0, :price(Price(300)))] }))
+  _ = office.receive(1301, 3, bid_on_first(1300, 300))
   expect time_of_sale(edit office, 1301, 0) == some(if has_answered { 1360 } else { 1310 })
 }
 
 test "a truck that wins on a bid made during the wait has a full minute to answer" {
   var office = after_call()
   _ = office.receive(1, 1, bids(0, :price(Price(300)), :price(Price(400))))
-  _ = office.receive(59, 2, :bids(Bids { asked_at: 0, quotes: [(1, :price(Price(100)))] }))
+  _ = office.receive(59, 2, bid_on_second(0, 100))
   expect time_of_sale(edit office, 59, 0) == 120
 }
 
@@ -296,7 +297,7 @@ test "a report that settles an award restores patience if no bid is needed" {
 
   _ = office.receive(200, 1, :declined(Award { number: 2, pickup: 0, price: Price(300) }))
   _ = office.tick(200)
-  _ = office.receive(201, 1, :bids(Bids { asked_at: 200, quotes: [(0, :price(Price(900)))] }))
+  _ = office.receive(201, 1, bid_on_first(200, 900))
   expect time_of_sale(edit office, 201, 0) == 260
 }
 
@@ -336,7 +337,7 @@ test "an urgent pickup that every truck has refused holds up nothing" {
 test "a truck that owes a bid on an urgent pickup holds up an ordinary one for a minute" {
   var office = after_call(urgent_on(1))
   _ = office.receive(1, 1, bids(0, :price(Price(10)), :refusal(:no_time)))
-  _ = office.receive(0, 2, :bids(Bids { asked_at: 0, quotes: [(0, :price(Price(20)))] }))
+  _ = office.receive(0, 2, bid_on_first(0, 20))
   expect time_of_sale(edit office, 1, 0) == 60
 }
 
@@ -383,7 +384,7 @@ test "an urgent pickup doesn't hold up another waste" {
   var office = Dispatcher(day, Timing {})
   for truck in [0, 2] { _ = office.receive(0, truck, breakdown) }
   _ = office.tick(0)
-  _ = office.receive(1, 3, :bids(Bids { asked_at: 0, quotes: [(1, :price(Price(10)))] }))
+  _ = office.receive(1, 3, bid_on_second(0, 10))
   expect time_of_sale(edit office, 1, 1) == 1
 }
 
@@ -411,7 +412,7 @@ test "an urgent pickup waits for a truck that answers each call in time, but is 
   _ = office.tick(40)
   quotes: List<(PickupId, Quote)> = [(0, :price(Price(20))), (2, :refusal(:no_time))]
   _ = office.receive(44, 1, :bids(Bids { asked_at: 40, quotes }))
-  _ = office.receive(44, 2, :bids(Bids { asked_at: 4, quotes: [(0, :price(Price(10)))] }))
+  _ = office.receive(44, 2, bid_on_first(4, 10))
   expect time_of_sale(edit office, 44, 0) == 104
 }
 
@@ -556,10 +557,6 @@ test "a bid that leaves a backup owing another doesn't renew the wait for it" {
   _ = office.receive(1, 1, bids(0, :price(Price(300)), :refusal(:no_time)))
   _ = office.receive(50, 2, :bids(Bids { asked_at: 0, quotes: [(1, :refusal(:no_time))] }))
   expect time_of_sale(edit office, 50, 0) == 60
-}
-
-fn bid_on_first(asked_at: Size, seconds: clock.Seconds) -> ToDispatcher {
-  :bids(Bids { asked_at, quotes: [(0, :price(Price(seconds)))] })
 }
 
 // Truck 1 has bid 100 for pickup 0, and truck 2, its backup, has bid too. Silent truck 5 holds up
