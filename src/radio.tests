@@ -1,3 +1,5 @@
+import ./samples { clear_radio }
+
 test "packets are lost and repeated about as often as asked, and arrive when promised" {
   var air = Radio(Conditions { loss_percent: 30, repeat_percent: 50 }, [])
   fates = List.filled_by(1000, packet => air.transmit(0, packet, 0))
@@ -16,8 +18,7 @@ test "packets are lost and repeated about as often as asked, and arrive when pro
 }
 
 test "an outage loses one truck's packets, whether they leave or land in it" {
-  clear = Conditions { loss_percent: 0, repeat_percent: 0, max_delay_seconds: 1 }
-  var air = Radio(clear, [Outage { truck: 1, from: 10, until: 20 }])
+  var air = Radio(clear_radio, [Outage { truck: 1, from: 10, until: 20 }])
   expect air.transmit(each(9, 10, 19), 0, 1).is_empty()
   expect air.transmit(8, 1, 1) == [9] and air.transmit(20, 2, 1) == [21]
   expect air.transmit(15, 3, 0) == [16]

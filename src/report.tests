@@ -1,6 +1,8 @@
-import ./radio { Conditions, Outage }
+import ./radio { Outage }
 import ./roster { Crew, Pickup }
-import ./samples { crew_until, crew_with_overtime, pickup_on, straight_road, urgent_on }
+import ./samples {
+  clear_radio, crew_until, crew_with_overtime, pickup_on, straight_road, urgent_on,
+}
 
 // Ada breaks down at once, leaving block 3. If Bo can take it, his bid is heard at second 4, and
 // the award reaches him at second 6. His radio fails for good at `cut_at`.
@@ -9,7 +11,7 @@ fn report_with(bo: Crew, cut_at: Time, until: Time, left: Pickup = pickup_on(3))
   scenario = Scenario {
     roster: straight_road(crews, [left]),
     breakdowns: [Breakdown { truck: 0, at: 0 }],
-    conditions: Conditions { loss_percent: 0, repeat_percent: 0, max_delay_seconds: 1 },
+    conditions: clear_radio,
     outages: [Outage { truck: 1, from: cut_at, until: 9000 }],
   }
 
@@ -84,7 +86,7 @@ test "overtime is shown whether it's done or planned, and ends with a broken tru
   scenario = Scenario {
     roster: straight_road(crews, [urgent_on(3)]),
     breakdowns: [Breakdown { truck: 0, at: 0 }, Breakdown { truck: 1, at: breaks_at }],
-    conditions: Conditions { loss_percent: 0, repeat_percent: 0, max_delay_seconds: 1 },
+    conditions: clear_radio,
   }
 
   text = describe(scenario, simulation.run(scenario, until, _ => {}), until)
@@ -118,7 +120,7 @@ test "a shift is over for a street that goes on sale again after it, though the 
       [pickup_on(0)],
     ),
     breakdowns: [Breakdown { truck: 0, at: 0 }, Breakdown { truck: 1, at: 510 }],
-    conditions: Conditions { loss_percent: 0, repeat_percent: 0, max_delay_seconds: 1 },
+    conditions: clear_radio,
   }
 
   nodes = simulation.run(scenario, 540, _ => {})

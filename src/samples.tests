@@ -1,8 +1,12 @@
-// Rosters that the tests share.
+// Rosters, and a radio, that the tests share.
 import random
 import ./city { City, Street }
 import ./planner
+import ./radio { Conditions }
 import ./roster { Crew, Dump, Pickup, Roster }
+
+// Every message arrives once, a second after it's sent.
+pub const clear_radio = Conditions { loss_percent: 0, repeat_percent: 0, max_delay_seconds: 1 }
 
 // The block from junction n to junction n + 1, which takes a minute to drive.
 fn block(n: Size) -> Street {

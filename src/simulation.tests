@@ -7,11 +7,9 @@ import ./reasons { Witness, printed_reasons }
 import ./report
 import ./roster { Crew, Pickup }
 import ./samples {
-  crew_until, crew_with_overtime, pickup_on, random_roster, straight_road, urgent_on, with_backups,
-  with_urgency,
+  clear_radio, crew_until, crew_with_overtime, pickup_on, random_roster, straight_road, urgent_on,
+  with_backups, with_urgency,
 }
-
-const clear = Conditions { loss_percent: 0, repeat_percent: 0, max_delay_seconds: 1 }
 
 fn quietly(scenario: Scenario, until: Time) -> Fleet {
   nodes = run(scenario, until, _ => {})
@@ -19,9 +17,23 @@ fn quietly(scenario: Scenario, until: Time) -> Fleet {
   nodes
 }
 
+type Event = sent(Transmission) | second_over(nodes: read Fleet, now: Time)
+
+// Like `run`, but `watch` also sees the fleet at the end of each second.
+fn watch_day(scenario: Scenario, until: Time, watch: fn(Event)) -> Fleet {
+  var nodes = Fleet(scenario.roster, scenario.timing)
+  var channel = Radio(scenario.conditions, scenario.outages)
+  for now in 0..=until {
+    run_second(edit nodes, edit channel, now, scenario.breakdowns, sent => watch(:sent(sent)))
+    watch(:second_over(nodes, now))
+  }
+
+  nodes
+}
+
 // Truck 0 breaks down as it finishes the first of its three pickups, and trucks 1 and 2 are idle.
 // On a clear radio, pickup 1 is awarded to truck 1 at second 125, and accepted at 126.
-fn rescue(conditions: Conditions = clear) -> Scenario {
+fn rescue(conditions: Conditions = clear_radio) -> Scenario {
   pickups = [pickup_on(0), pickup_on(1), pickup_on(2)]
   Scenario {
     roster: straight_road(List.filled(3, crew_until(3000)), pickups),
@@ -75,7 +87,7 @@ test "a street that's freed while a call is out doesn't wait for a retry" {
     roster: straight_road(List.filled(3, crew_until(3000)), [pickup_on(0), pickup_on(1, truck: 1)]),
     timing: Timing { retry_seconds: 3600, patience_seconds: 3600 },
     breakdowns: [Breakdown { truck: 0, at: 0 }, Breakdown { truck: 1, at: 1 }],
-    conditions: clear,
+    conditions: clear_radio,
   }
 
   expect quietly(scenario, 3000).dispatcher.ledger.statuses == [:collected(2), :collected(2)]
@@ -90,20 +102,26 @@ test "a bid that has expired is asked for again without waiting for a retry" {
     ),
     timing: Timing { retry_seconds: 3600, bid_life_seconds: 4 },
     breakdowns: [Breakdown { truck: 0, at: 0 }],
-    conditions: clear,
+    conditions: clear_radio,
   }
 
   expect quietly(scenario, 3000).dispatcher.ledger.statuses == [:collected(1), :collected(2)]
 }
 
-// Two of four trucks break down, in a town where every truck's own route fits.
+// Draws towns until it has one where every truck's own route fits.
+fn first_that_fits(draw: fn() -> Frozen<Roster>) -> Frozen<Roster> {
+  loop {
+    day = draw()
+    _ = Fleet(day, Timing {}) catch fleet.RouteDoesNotFit(_) { continue }
+    return day
+  }
+}
+
+// Two of four trucks break down.
 fn random_scenario(edit rng: random.Rng, conditions: Conditions) -> Scenario {
   breakdowns = List.filled_by(2, truck => Breakdown { truck, at: rng.below(600) })
-  loop {
-    day = random_roster(edit rng, 4, 12)
-    _ = Fleet(day, Timing {}) catch fleet.RouteDoesNotFit(_) { continue }
-    return Scenario { roster: day, breakdowns, conditions }
-  }
+  day = first_that_fits(() => random_roster(edit rng, 4, 12))
+  Scenario { roster: day, breakdowns, conditions }
 }
 
 test "the ledger is true at any moment, on any radio" (conditions: Conditions, timing: Timing) {
@@ -115,7 +133,7 @@ test "the ledger is true at any moment, on any radio" (conditions: Conditions, t
 
 test "on a clear radio, a street is left only if no crew had room for it" (seed: u32) {
   var rng = random.new(seed)
-  scenario = random_scenario(edit rng, clear)
+  scenario = random_scenario(edit rng, clear_radio)
 
   // Selling all twelve pickups takes about a minute.
   sold_by = max(scenario.breakdowns[0].at, scenario.breakdowns[1].at) + 90
@@ -154,25 +172,24 @@ fn decisions(nodes: Fleet) -> Int {
 // Runs a day, and checks that the auction never rests for `limit` seconds while a pickup is
 // overlooked. That's timed from the last breakdown, outage, or decision on an award.
 fn expect_no_stall(scenario: Scenario, limit: Int) {
-  var nodes = Fleet(scenario.roster, scenario.timing)
-  var channel = Radio(scenario.conditions, scenario.outages), resting_since = 0
-  for now in 0..=2700 + limit {
-    decided = decisions(nodes)
-    run_second(edit nodes, edit channel, now, scenario.breakdowns, _ => {})
+  var decided = 0, resting_since = 0
+  at_end = watch_day(scenario, 2700 + limit, event => {
+    :second_over(nodes, now) = event else return
     if decisions(nodes) != decided
         or scenario.breakdowns.any(breakdown => breakdown.at == now)
         or scenario.outages.any(outage => outage.from <= now < outage.until) {
       resting_since = now
     }
 
+    decided = decisions(nodes)
     if (now + 1 - resting_since) % limit == 0 {
       expect overlooked(nodes, now) == []
       expect_true_ledger(nodes)
       expect_hours_kept(nodes)
     }
-  }
+  })
 
-  expect nodes.dispatcher.ledger.statuses.all(status => status is :collected(_) | :unserved)
+  expect at_end.dispatcher.ledger.statuses.all(status => status is :collected(_) | :unserved)
 }
 
 // Between two decisions there may be an answer or a report, a call that was already out, a call for
@@ -243,7 +260,7 @@ test "a street that's sold again goes to the lowest bid, and not to the first th
       [Pickup { ..pickup_on(1), loading_seconds: 1800 }],
     ),
     breakdowns: [Breakdown { truck: 0, at: 0 }, Breakdown { truck: 1, at: 1200 }],
-    conditions: Conditions { ..clear, seed: each(0..10), max_delay_seconds: 5 },
+    conditions: Conditions { ..clear_radio, seed: each(0..10), max_delay_seconds: 5 },
   }
 
   expect quietly(scenario, 1300).dispatcher.ledger.statuses == [:assigned(2)]
@@ -254,21 +271,20 @@ test "a street that's sold again goes to the lowest bid, and not to the first th
 fn day_of_resales(edit rng: random.Rng) -> Scenario {
   slow = slow_day(edit rng)
   breakdowns = List.filled_by(4, truck => Breakdown { truck, at: 150 * truck + rng.below(150) })
-  loop {
+  day = first_that_fits(() => {
     pickup_count = rng.between(1, 12)
-    day = random_roster(edit rng, 7, pickup_count)
-    _ = Fleet(day, Timing {}) catch fleet.RouteDoesNotFit(_) { continue }
-    return Scenario { ..slow, roster: day, breakdowns }
-  }
+    random_roster(edit rng, 7, pickup_count)
+  })
+
+  Scenario { ..slow, roster: day, breakdowns }
 }
 
 fn expect_fair_day(scenario: Scenario) {
-  var nodes = Fleet(scenario.roster, scenario.timing), observer = Observer()
-  var channel = Radio(scenario.conditions, scenario.outages)
-  for now in 0..=1500 {
-    run_second(edit nodes, edit channel, now, scenario.breakdowns, sent => observer.overhear(sent))
-    observer.expect_fair_sales(nodes, now)
-  }
+  var observer = Observer()
+  _ = watch_day(scenario, 1500, event => match event {
+    :sent(sent) => observer.overhear(sent)
+    :second_over(nodes, now) => observer.expect_fair_sales(nodes, now)
+  })
 }
 
 test "a street isn't sold until every other working crew has refused it or bid no less" (
@@ -342,10 +358,9 @@ test "no crew that would add less overtime, or as much for less, is passed over"
 // urgent one of that waste that's on sale.
 fn expect_urgent_first(scenario: Scenario) {
   pickups = scenario.roster.pickups
-  var nodes = Fleet(scenario.roster, scenario.timing)
-  var channel = Radio(scenario.conditions, scenario.outages), seen = Set<Int>()
-  for now in 0..=1500 {
-    run_second(edit nodes, edit channel, now, scenario.breakdowns, _ => {})
+  var seen = Set<Int>()
+  _ = watch_day(scenario, 1500, event => {
+    :second_over(nodes, now) = event else return
     for status in nodes.dispatcher.ledger.statuses {
       :awaiting(_, award) = status else continue
       sold = pickups[award.pickup]
@@ -357,7 +372,7 @@ fn expect_urgent_first(scenario: Scenario) {
           or nodes.dispatcher.ledger.statuses[id] is not :unserved
       )
     }
-  }
+  })
 }
 
 // Every message is answered within a round trip, and the dispatcher's patience may be barely more.
@@ -420,7 +435,7 @@ test "a street that's freed again goes to its own backup, and not to its last ho
       [Pickup { ..pickup_on(1), loading_seconds: 1800 }],
     ),
     breakdowns: [Breakdown { truck: 0, at: 0 }, Breakdown { truck: 1, at: 1200 }],
-    conditions: clear,
+    conditions: clear_radio,
     outages: [Outage { truck: 2, from: 0, until: 600 }],
   }
 
@@ -451,13 +466,14 @@ test "each reason that's printed for an unserved street is the true one" (seed: 
     scenario.outages.push(Outage { truck, from, until: from + rng.below(400) })
   }
 
-  var nodes = Fleet(scenario.roster, scenario.timing), witness = Witness()
-  var channel = Radio(scenario.conditions, scenario.outages)
-  for now in 0..=1200 {
-    run_second(edit nodes, edit channel, now, scenario.breakdowns, sent => witness.overhear(sent))
-    witness.watch(nodes, now)
-    if now % 100 == 0 {
-      expect printed_reasons(report.describe(scenario, nodes, now)) == witness.reasons(nodes, now)
+  var witness = Witness()
+  _ = watch_day(scenario, 1200, event => match event {
+    :sent(sent) => witness.overhear(sent)
+    :second_over(nodes, now) => {
+      witness.watch(nodes, now)
+      if now % 100 == 0 {
+        expect printed_reasons(report.describe(scenario, nodes, now)) == witness.reasons(nodes, now)
+      }
     }
-  }
+  })
 }
