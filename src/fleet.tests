@@ -71,7 +71,7 @@ test "the ledger and bids stay true when packets are lost, repeated and reordere
   run_in_any_order(edit rng, day)
 }
 
-test "they stay true with urgent streets too, and no crew works later than it may" (seed: u32) {
+test "with urgent streets, the ledger and bids stay true and no crew works too late" (seed: u32) {
   var rng = random.new(seed)
   plain = random_roster(edit rng, 4, 8)
   day = with_urgency(edit rng, plain)

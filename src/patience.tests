@@ -269,7 +269,7 @@ test "a silent truck gets the dispatcher's full patience, and no more" (seed: u3
   }
 }
 
-test "that's so with urgent pickups too, and after a truck's shift" (seed: u32) {
+test "with urgent pickups and overtime, a silent truck gets full patience and no more" (seed: u32) {
   var rng = random.new(seed)
   for _ in 0..5 {
     plain = random_day(edit rng)
@@ -278,7 +278,9 @@ test "that's so with urgent pickups too, and after a truck's shift" (seed: u32) 
   }
 }
 
-test "that's so with backups too, and a backup that bids in time wins" (seed: u32) {
+test "with backups, a silent truck gets full patience and no more, and a timely backup wins" (
+  seed: u32,
+) {
   var rng = random.new(seed)
   for _ in 0..5 {
     var day = random_day(edit rng)

@@ -323,7 +323,7 @@ test "urgent streets and overtime don't stall the auction" (seed: u32) {
   expect_no_stall(scenario, longest_rest(scenario, 0))
 }
 
-test "nor do they stall it on a radio that loses up to half" (seed: u32) {
+test "urgent streets and overtime don't stall the auction at up to 50% loss" (seed: u32) {
   var rng = random.new(seed)
   var scenario = slow_day(edit rng)
   make_urgent(edit rng, edit scenario)
@@ -407,7 +407,7 @@ test "waiting for a backup doesn't stall the auction, on a slow or a patchy radi
   expect_no_stall(scenario, longest_rest(scenario, 80))
 }
 
-test "a backup loses only a street that it refused, or that another does without overtime" (
+test "a backup loses only what it refused, declined three times, or another does without overtime" (
   seed: u32,
 ) {
   var rng = random.new(seed)
