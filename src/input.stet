@@ -45,6 +45,7 @@ fn is_printable(name: Str) -> Bool {
 // The position of each name of one kind, such as "street".
 type Names { kind: Text, positions: Map<Text, Size> }
 
+// Fails if a name is repeated.
 fn Names.new(kind: Str, names: [Text]) -> Names {
   var positions = Map<Text, Size>()
   for position, name in names {
@@ -58,6 +59,9 @@ fn Names.new(kind: Str, names: [Text]) -> Names {
 fn Names.position(self, name: Str) -> Size {
   @positions.get(name) else fail Invalid { message: "there's no {@kind} named {name}" }
 }
+
+// For names that nothing refers to, and whose positions therefore aren't needed.
+fn check_unique(kind: Str, names: [Text]) { _ = Names(kind, names) }
 
 pub fn parse(source: [u8]) -> Scenario {
   document = json.decode_strict<Document>(source) catch e { fail Invalid { message: "{e}" } }
@@ -92,9 +96,10 @@ fn check_bid_life(timing: Timing, conditions: Conditions) {
 
 fn roster_of(document: Document) -> Roster {
   truck_names = Names("truck", document.trucks.map(entry => entry.name))
-  _ = Names("dump", document.dumps.map(entry => entry.name))
+  check_unique("dump", document.dumps.map(entry => entry.name))
 
-  (sites, others) = junctions_of(document)
+  // The sites have to be numbered first, since `City.drive` only works between the first junctions.
+  (sites, others) = sites_and_others(document)
   junction_names = sites + others
   junctions = Names("junction", junction_names)
 
@@ -121,8 +126,9 @@ fn roster_of(document: Document) -> Roster {
   Roster { city: City(junction_names, sites.size, streets), dumps, crews, pickups }
 }
 
-// The map's junctions that have a depot, a dump or the end of a stop, and those that don't.
-fn junctions_of(document: Document) -> (List<Text>, List<Text>) {
+// Splits the map's junctions into the sites, which have a depot, a dump or the end of a stop, and
+// the others, which are only driven through.
+fn sites_and_others(document: Document) -> (List<Text>, List<Text>) {
   var stops = Set<Text>(), sites = Set<Text>(), on_map = Set<Text>()
   for dump in document.dumps { sites.add(dump.at) }
   for truck in document.trucks {

@@ -35,13 +35,13 @@ pub fn Radio.new(conditions: Conditions, outages: [Outage]) -> Radio {
 
 // Sends a packet to or from a truck, and returns the times at which it will arrive.
 pub fn Radio.transmit(edit self, now: Time, packet: PacketId, truck: TruckId) -> List<Time> {
-  if @is_cut_off(truck, now) or @happens(@conditions.loss_percent) { return [] }
+  if @is_in_outage(truck, now) or @happens(@conditions.loss_percent) { return [] }
   copies = if @happens(@conditions.repeat_percent) { 2 } else { 1 }
   times = List.filled_by(copies, _ => now + @rng.between(1, @conditions.max_delay_seconds))
 
   var heard = List<Time>()
   for time in times.sorted() {
-    if not @is_cut_off(truck, time) { heard.push(time) }
+    if not @is_in_outage(truck, time) { heard.push(time) }
   }
 
   for i, time in heard {
@@ -59,6 +59,6 @@ pub fn Radio.next_arrival(edit self, now: Time) -> Arrival? {
 
 fn Radio.happens(edit self, percent: Percent) -> Bool { @rng.below(100) < percent }
 
-fn Radio.is_cut_off(self, truck: TruckId, time: Time) -> Bool {
+fn Radio.is_in_outage(self, truck: TruckId, time: Time) -> Bool {
   @outages.any(outage => outage.truck == truck and outage.from <= time < outage.until)
 }
