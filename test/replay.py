@@ -14,6 +14,16 @@ import subprocess
 
 import grid
 
+# A report has some of these, in this order.
+TITLES_AFTER_ROUTES = [
+    "The dispatcher's list",
+    "What the dispatcher hasn't heard",
+    "Urgent streets",
+    "Overtime",
+    "Unserved so far",
+    "Left for tomorrow",
+]
+
 
 def seconds(clock):
     return sum(int(part) * unit for part, unit in zip(clock.split(":"), (3600, 60, 1)))
@@ -26,6 +36,10 @@ def clock_at(minute):
 def passes(street):
     forward = (street["from"], street["to"])
     return [forward] if street.get("one_way") else [forward, forward[::-1]]
+
+
+def is_broken(rows):
+    return rows[-1][-1] == "broke down"
 
 
 class Town:
@@ -92,34 +106,58 @@ class Town:
         assert at == truck["depot"] and load == 0, truck["name"]
 
 
-def run(scenario, *options):
-    """Returns the report's first line, the time that it gives, and the rows of each section."""
-    output = subprocess.check_output(
-        [os.environ["PROGRAM"], "-", *options], input=json.dumps(scenario), text=True
-    )
-    summary, *sections = output.split("\n\n")
-    return summary, seconds(summary.split()[1].rstrip(":")), [
-        [re.split(r"  +", line.strip()) for line in section.splitlines()[1:] if line != "  none"]
-        for section in sections
-    ]
+# A truck's entry in the scenario, its printed rows, and the pickups that those collect, in order.
+Route = collections.namedtuple("Route", "truck rows pickups")
 
 
-def check(scenario, *options):
-    """Checks the report of a whole day, by whose end the dispatcher has heard everything."""
-    summary, now, (*routes, ledger, left) = run(scenario, *options)
-    assert len(routes) == len(scenario["trucks"])
+class Report:
+    """Runs the program, finds its sections by their titles, and replays every truck's route."""
 
-    town = Town(scenario)
-    statuses = dict.fromkeys(town.pickups, "unserved")
-    for truck, rows in zip(scenario["trucks"], routes):
-        for pickup in town.replay(truck, rows, now):
+    def __init__(self, scenario, *options):
+        output = subprocess.check_output(
+            [os.environ["PROGRAM"], "-", *options], input=json.dumps(scenario), text=True
+        )
+        self.summary, *sections = output.split("\n\n")
+        self.now = seconds(self.summary.split()[1].rstrip(":"))
+        self.sections = {}
+        for title, *lines in map(str.splitlines, sections):
+            assert title not in self.sections, title
+            self.sections[title] = [
+                re.split(r"  +", line.strip()) for line in lines if line != "  none"
+            ]
+
+        titles = [*map(route_title, scenario["trucks"]), *TITLES_AFTER_ROUTES]
+        assert list(self.sections) == [title for title in titles if title in self.sections]
+        assert ("Unserved so far" in self.sections) != ("Left for tomorrow" in self.sections)
+
+        self.town = Town(scenario)
+        self.routes = []
+        for truck in scenario["trucks"]:
+            rows = self.sections[route_title(truck)]
+            self.routes.append(Route(truck, rows, list(self.town.replay(truck, rows, self.now))))
+
+
+def route_title(truck):
+    title = "Route of {name} ({waste}, up to {capacity_kg} kg, until {shift[until]}:00)"
+    return title.format(**truck)
+
+
+def check_whole_day(scenario, *options):
+    """Checks a day by whose end the dispatcher has heard everything, and returns what's left."""
+    report = Report(scenario, *options)
+    ledger, left = report.sections["The dispatcher's list"], report.sections["Left for tomorrow"]
+    assert len(report.sections) == len([*report.routes, ledger, left])
+
+    statuses = dict.fromkeys(report.town.pickups, "unserved")
+    for truck, _, pickups in report.routes:
+        for pickup in pickups:
             assert statuses[pickup] == "unserved", f"{pickup} was collected twice"
             statuses[pickup] = f"collected by {truck['name']}"
 
     unserved = [list(pickup) for pickup, status in statuses.items() if status == "unserved"]
     assert ledger == [[*pickup, status] for pickup, status in statuses.items()]
     assert [row[:2] for row in left] == unserved
-    assert summary.endswith(
+    assert report.summary.endswith(
         f": {len(statuses) - len(unserved)} collected, 0 assigned, 0 awaiting confirmation, "
         f"{len(unserved)} unserved"
     )
@@ -128,15 +166,10 @@ def check(scenario, *options):
 
 def check_left(scenario, *options):
     """Checks that what's left for tomorrow is what no route collects, whatever was heard."""
-    _, now, sections = run(scenario, *options)
-    town = Town(scenario)
-    collected = {
-        pickup
-        for truck, rows in zip(scenario["trucks"], sections)
-        for pickup in town.replay(truck, rows, now)
-    }
-    left = [tuple(row[:2]) for row in sections[-1]]
-    assert left == [pickup for pickup in town.pickups if pickup not in collected], options
+    report = Report(scenario, *options)
+    collected = {pickup for route in report.routes for pickup in route.pickups}
+    left = [tuple(row[:2]) for row in report.sections["Left for tomorrow"]]
+    assert left == [pickup for pickup in report.town.pickups if pickup not in collected], options
 
 
 def with_dead_radios(scenario, rng):
@@ -147,10 +180,6 @@ def with_dead_radios(scenario, rng):
         minute = rng.choice(breakdowns) // 60 + rng.randrange(4)
         truck["radio_outages"] = [{"from": clock_at(minute), "until": "47:59"}]
     return {**scenario, "trucks": trucks}
-
-
-def is_broken(rows):
-    return rows[-1][-1] == "broke down"
 
 
 def check_list(ledger, drivers, done, broken):
@@ -173,14 +202,13 @@ def check_list(ledger, drivers, done, broken):
 
 def check_unfolding(scenario, times, *options):
     """Stops one day at each time, and checks each report by itself and against the one before."""
-    town, trucks = Town(scenario), scenario["trucks"]
+    trucks = scenario["trucks"]
     orders = [[(stop["street"], truck["waste"]) for stop in truck["route"]] for truck in trucks]
     begun = [[] for _ in trucks]
     for until in times:
-        _, now, sections = run(scenario, "--until", until, *options)
+        report = Report(scenario, "--until", until, *options)
         drivers, done, broken = {}, set(), set()
-        for n, (truck, rows) in enumerate(zip(trucks, sections)):
-            order = list(town.replay(truck, rows, now))
+        for n, (truck, rows, order) in enumerate(report.routes):
             for pickup in order:
                 assert pickup not in drivers, f"{pickup} is driven to twice"
                 drivers[pickup] = truck["name"]
@@ -196,11 +224,11 @@ def check_unfolding(scenario, times, *options):
             assert legs[:len(begun[n])] == begun[n], until
 
             # Only a crew that has parked ever waits between legs.
-            is_under_way = past and seconds(past[-1][0]) < now and "park" not in past[-1][3]
+            is_under_way = past and seconds(past[-1][0]) < report.now and "park" not in past[-1][3]
             orders[n], begun[n] = order, legs[:len(past) + bool(is_under_way)]
 
-        ledger = sections[len(trucks)]
-        assert [tuple(row[:2]) for row in ledger] == list(town.pickups)
+        ledger = report.sections["The dispatcher's list"]
+        assert [tuple(row[:2]) for row in ledger] == list(report.town.pickups)
         check_list(ledger, drivers, done, broken)
 
 
@@ -219,23 +247,23 @@ def with_urgency(scenario, rng, share):
 
 def check_urgent(scenario, *options):
     """Checks the urgent streets and the overtime against the routes, and returns the overtime."""
-    _, now, sections = run(scenario, *options)
-    town, visits, overtime = Town(scenario), {}, []
-    for truck, rows in zip(scenario["trucks"], sections):
+    report = Report(scenario, *options)
+    visits, overtime = {}, []
+    for truck, rows, pickups in report.routes:
         legs = [row for row in rows if row[-1] != "broke down"]
-        pickups = [row for row in legs if row[-1].startswith("collect ")]
-        for pickup, (clock, progress, *_) in zip(list(town.replay(truck, rows, now)), pickups):
+        stops = [row for row in legs if row[-1].startswith("collect ")]
+        for pickup, (clock, progress, *_) in zip(pickups, stops):
             when = f"at {clock}" if progress == "done" else f"for {clock}"
             visits[pickup] = f"{progress} by {truck['name']} {when}"
         if legs and (late := seconds(legs[-1][0]) - seconds(truck["shift"]["until"])) > 0:
             overtime.append([truck["name"], f"{late // 60}m{late % 60:02}s"])
 
-    assert sections[-3] == [
+    assert report.sections["Urgent streets"] == [
         [*pickup, visits.get(pickup, "on nobody's route")]
-        for pickup, stop in town.pickups.items()
+        for pickup, stop in report.town.pickups.items()
         if stop["urgent"]
     ], options
-    assert sections[-2] == overtime, options
+    assert report.sections["Overtime"] == overtime, options
     return overtime
 
 
@@ -267,7 +295,7 @@ def long_road():
 
 example = json.loads((pathlib.Path(__file__).parent / "../examples/town.json").read_text())
 for seed in range(30):
-    check(example, "--seed", str(seed))
+    check_whole_day(example, "--seed", str(seed))
 
 for seed in range(40):
     loss = [0, 30, 90, 100][seed % 4]
@@ -286,7 +314,7 @@ for seed in range(40):
 assert overtime
 
 for seed in range(1, 21):
-    assert check(long_road(), "--seed", str(seed)) == [], seed
+    assert check_whole_day(long_road(), "--seed", str(seed)) == [], seed
 
 # This city has 9,660 streets, and its 49 other trucks have time for all that the broken one left.
-assert check(grid.scenario(side=70, truck_count=50, breakdowns=1)) == []
+assert check_whole_day(grid.scenario(side=70, truck_count=50, breakdowns=1)) == []
