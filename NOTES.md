@@ -33,7 +33,7 @@
 
 ### Calls and sales
 - A street goes on sale when the dispatcher first hears of the breakdown or the decline that frees it. A crew whose shift ends in that very second is still on duty.
-- Every working crew of that waste is called, even a silent one, until it refuses the street. After its shift it's asked only about urgent streets, until its `overtime_until`.
+- Every working crew of a street's waste is called, even a silent one, until it refuses the street. A decline isn't a refusal, so that crew may bid again. After its shift a crew is asked only about urgent streets, until its `overtime_until`.
 - The dispatcher waits `retry_seconds` only to repeat itself. A truck that has answered its latest call is called again as soon as there's a reason.
 - Streets sell in the order of the bids that would win them. Equal bids go to the truck that's listed first, and then to the street that's listed first in the routes.
 
